@@ -1,0 +1,29 @@
+# Notes
+
+## Open questions about the spec
+
+- **Whose standard deviations, and which ellipse?** We take the ellipse at one standard deviation,
+  and measure the gap between its edge and the line in the bearing's own standard deviations: the
+  team's accuracy times its range to the fix. Measured in the ellipse's, an honest but rough
+  bearing would be set aside just because the others are sharp.
+- **Which ellipse is "current"?** We take the one that's printed with the verdicts. So every bearing
+  is judged afresh after each entry, and one that was set aside can come back. Otherwise a wild
+  first bearing would lock out all the good ones after it.
+- **Does a line run behind the team too?** We say no, so a bearing that points away from the fix
+  misses it.
+- **How are landmarks placed?** We take metres east and north on a flat map grid, with bearings
+  clockwise from grid north. Nothing corrects for magnetic north.
+
+## Rules that must always hold
+
+1. A bearing is logged as the direction that I typed, to the nearest tenth of a degree, from 0.0 to
+   359.9.
+2. Every bearing is from a landmark in my list, and the log never guesses between landmarks that
+   fit what I typed equally well.
+3. A bearing is set aside exactly when its line passes more than three standard deviations outside
+   the ellipse that I'm shown.
+4. A bearing that's set aside has no part in the fix.
+5. I never get a fix from fewer than two bearings.
+6. The fix is the likeliest place for the transmitter, and its ellipse is an honest measure of how
+   far off it may be.
+7. A line that's refused leaves the log as it was.
