@@ -1,0 +1,25 @@
+// Made-up hunts, for the tests of the fix.
+import random
+import vectors { vec2 }
+import ./angles { Accuracy }
+import ./stansfield { Point, Ray }
+
+pub fn ray(east: F64, north: F64, degrees: F64, accuracy: F64) -> Ray {
+  tenths = (degrees * 10.0).round().to_int() else panic("the bearing is finite")
+  sigma = (accuracy * 10.0).round().to_int() else panic("the accuracy is finite")
+  Ray(vec2(east, north), tenths.floor_mod(3600), Accuracy(sigma))
+}
+
+pub fn degrees_to(from: Point, to: Point) -> F64 {
+  (to.x - from.x).atan2(to.y - from.y).to_degrees()
+}
+
+// Bearings on a fox at (0, 0), from 500 to 5,000 metres all round it, as accurate as they say.
+pub fn honest_rays(edit rng: random.Rng, count: Size) -> List<Ray> {
+  List.filled_by(count, index => {
+    side = (360.0 * (F64(index) + rng.float()) / F64(count)).to_radians()
+    origin = vec2(side.sin(), side.cos()) * (500.0 + 4500.0 * rng.float())
+    accuracy = F64(rng.between(1, 5))
+    ray(origin.x, origin.y, degrees_to(origin, vec2(0.0, 0.0)) + accuracy * rng.normal(), accuracy)
+  })
+}

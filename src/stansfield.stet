@@ -1,0 +1,128 @@
+// Stansfield's fix, and its error ellipse.
+//
+// A bearing with standard deviation σ, taken at range d, is expected to pass σ·d to one side of the
+// transmitter. If it passes at distance p, the likeliest place is the one with the least sum of
+// (p / σ·d)². Points are in metres, with x east and y north.
+import vectors { Vec2, vec2 }
+import ./angles { Accuracy, Bearing }
+import ./matrix { Symmetric }
+
+pub type Point = Vec2<F64>
+
+// A bearing drawn on the map. `direction` has length 1, and `sigma` is in radians.
+pub data Ray { origin: Point, direction: Point, sigma: F64 }
+
+pub data Fix { position: Point, covariance: Symmetric }
+
+// The ellipse at one standard deviation. `heading` is the major axis's, in degrees from -90 to 90.
+pub data Ellipse { semi_major: F64, semi_minor: F64, heading: F64 }
+
+// A range counts as at least this many metres, or a bearing from the fix itself would weigh
+// infinitely much.
+const least_range = 1.0
+
+// The search ends when its next step would be under this many of the fix's standard deviations.
+const tolerance = 1e-6
+const max_steps = 100
+const max_halvings = 30
+
+pub fn Ray.new(origin: Point, bearing: Bearing, accuracy: Accuracy) -> Ray {
+  angle = angles.to_radians(bearing)
+  Ray { origin, direction: vec2(angle.sin(), angle.cos()), sigma: angles.to_radians(accuracy) }
+}
+
+fn Ray.normal(self) -> Point { @direction.perpendicular() }
+
+// The standard deviation, in metres, of how far to one side the ray passes the point.
+fn Ray.spread(self, point: Point) -> F64 { @sigma * max((point - @origin).length(), least_range) }
+
+// How far to one side the ray passes the point, in standard deviations.
+fn Ray.residual(self, point: Point) -> F64 { @normal().dot(point - @origin) / @spread(point) }
+
+// The residual's gradient. Moving straight away from the landmark leaves the residual as it is.
+fn Ray.gradient(self, point: Point) -> Point {
+  offset = point - @origin
+  radial = if offset.length() > least_range {
+    offset * (@normal().dot(offset) / offset.length_squared())
+  } else {
+    Vec2.zero()
+  }
+
+  (@normal() - radial) / @spread(point)
+}
+
+fn Ray.points_toward(self, point: Point) -> Bool { @direction.dot(point - @origin) >= least_range }
+
+fn misfit(rays: [Ray], point: Point) -> F64 { rays.sum(ray => ray.residual(point).powi(2)) }
+
+// Stansfield's closed form, for when the ranges aren't known yet and are taken to be equal.
+fn first_estimate(rays: [Ray]) -> Point? {
+  var weights = Symmetric {}, pull = Point.zero()
+  base = (try rays.first()).origin  // Working near the landmarks keeps the digits that matter.
+  for ray in rays {
+    row = ray.normal() / ray.sigma
+    weights.add_row(row)
+    pull += row * row.dot(ray.origin - base)
+  }
+
+  base + (try weights.inverse()).times(pull)
+}
+
+// Returns the end of the step, or of its half, quarter and so on, whichever first fits better.
+fn step_downhill(rays: [Ray], from: Point, step: Point) -> Point? {
+  misfit_before = misfit(rays, from)
+  for halvings in 0..max_halvings {
+    point = from + step * 0.5.powi(halvings)
+    if misfit(rays, point) < misfit_before { return point }
+  }
+
+  none
+}
+
+// Takes Gauss-Newton steps to the least misfit. Repeating the closed form with the last ranges
+// would be simpler, but it slides onto a nearby landmark that has given two bearings.
+fn likeliest_point(rays: [Ray]) -> Point? {
+  var point = try first_estimate(rays)
+  for _ in 0..max_steps {
+    var curvature = Symmetric {}, downhill = Point.zero()
+    for ray in rays {
+      gradient = ray.gradient(point)
+      curvature.add_row(gradient)
+      downhill -= gradient * ray.residual(point)
+    }
+
+    step = (try curvature.inverse()).times(downhill)
+    if step.dot(downhill) < tolerance * tolerance { return point }
+    point = step_downhill(rays, point, step) else return point
+  }
+
+  none
+}
+
+// Lines also cross behind the teams, and at a landmark that has given two. Neither is a fix.
+fn is_ahead_of_two_places(rays: [Ray], point: Point) -> Bool {
+  first = rays.first_where(ray => ray.points_toward(point)) else return false
+  rays.any(ray => ray.points_toward(point) and ray.origin != first.origin)
+}
+
+// Returns the fix from all of the rays, or none if they don't cross ahead of two places.
+pub fn locate(rays: [Ray]) -> Fix? {
+  claim if rays.size < 2 { result is none }
+
+  position = try likeliest_point(rays)
+  if not is_ahead_of_two_places(rays, position) { return none }
+
+  var information = Symmetric {}
+  for ray in rays { information.add_row(ray.normal() / ray.spread(position)) }
+
+  Fix { position, covariance: try information.inverse() }
+}
+
+pub fn Fix.ellipse(self) -> Ellipse {
+  (larger, smaller) = @covariance.eigenvalues()
+  Ellipse {
+    semi_major: larger.sqrt(),
+    semi_minor: smaller.sqrt(),
+    heading: @covariance.major_direction().to_degrees(),
+  }
+}

@@ -1,0 +1,84 @@
+import random
+import ./hunts { degrees_to, honest_rays, ray }
+
+fn fix_of(rays: [Ray]) -> Fix { locate(rays) else panic("these rays cross") }
+
+test "two bearings at right angles give their crossing, with range times sigma for each axis" {
+  fix = fix_of([ray(0.0, -1000.0, 0.0, 2.0), ray(-3000.0, 0.0, 90.0, 1.0)])
+  expect fix.position.length() < 1e-6
+  expect fix.ellipse().semi_major.is_near(52.360, 0.001)
+  expect fix.ellipse().semi_minor.is_near(34.907, 0.001)
+  expect fix.ellipse().heading.is_near(0.0, 0.001)
+}
+
+test "the ellipse lies along the sharper bearing" {
+  sharp = each(45.0, -45.0)
+  fix = fix_of([ray(-sharp * 20.0, -900.0, sharp, 1.0), ray(sharp * 20.0, -900.0, -sharp, 5.0)])
+  expect fix.ellipse().heading.is_near(sharp, 0.001)
+}
+
+test "the fix is as exact far from the grid's origin" {
+  fix = fix_of([ray(99_990_000.0, -1e8, 45.0, 0.1), ray(99_992_000.0, -1e8, 315.0, 0.1)])
+  expect (fix.position - vec2(99_991_000.0, -99_999_000.0)).length() < 1e-3
+}
+
+test "there's no fix without a crossing ahead of two places" {
+  north = ray(0.0, 0.0, 0.0, 2.0)
+  expect locate([]) is none
+  expect locate([north]) is none
+  expect locate([north, ray(0.0, 0.0, 30.0, 2.0)]) is none      // from one place
+  expect locate([north, ray(500.0, 0.0, 0.0, 2.0)]) is none     // parallel
+  expect locate([north, ray(0.0, 500.0, 180.0, 2.0)]) is none   // face to face
+  expect locate([north, ray(500.0, 0.0, 10.0, 2.0)]) is none    // behind both
+  expect locate([north, ray(500.0, 500.0, 90.0, 2.0)]) is none  // behind one
+}
+
+test "two bearings from a nearby landmark don't pull the fix onto it" {
+  near = [ray(0.0, -300.0, 355.0, 5.0), ray(0.0, -300.0, 5.0, 5.0)]
+  expect fix_of([near[0], near[1], ray(-2000.0, 0.0, 90.0, 5.0)]).position.length() < 0.01
+}
+
+test "the fox can be at a landmark that has given a bearing" {
+  rays = [ray(0.0, -900.0, 0.0, 2.0), ray(-900.0, 0.0, 90.0, 2.0), ray(0.0, 0.0, 123.0, 2.0)]
+  expect fix_of(rays).position.length() < 0.01
+}
+
+// Stansfield's sum, from the angles alone.
+fn textbook_misfit(rays: [Ray], point: Point) -> F64 {
+  rays.sum(each_ray => {
+    error = degrees_to(each_ray.origin, point) - degrees_to(Point.zero(), each_ray.direction)
+    (error.to_radians().sin() / each_ray.sigma).powi(2)
+  })
+}
+
+test "no point on a grid, near or far, is likelier than the fix" (seed: u32) {
+  var rng = random.new(seed)
+  rays = honest_rays(edit rng, 4 + rng.below(5))
+  fix = fix_of(rays)
+  least = textbook_misfit(rays, fix.position)
+  for spacing in [0.1, 5.0, 300.0] {
+    for east in -8..=8 {
+      for north in -8..=8 {
+        point = fix.position + vec2(F64(east), F64(north)) * spacing
+        expect textbook_misfit(rays, point) >= least - 1e-9
+      }
+    }
+  }
+}
+
+test "the ellipse holds the fox as often as it should" {
+  var rng = random.new(1), within_one = 0, within_three = 0
+  for _ in 0..4000 {
+    fix = fix_of(honest_rays(edit rng, 6))
+    ellipse = fix.ellipse()
+    axis = vec2(ellipse.heading.to_radians().sin(), ellipse.heading.to_radians().cos())
+    along = axis.dot(fix.position) / ellipse.semi_major
+    across = axis.cross(fix.position) / ellipse.semi_minor
+    if along.hypot(across) <= 1.0 { within_one += 1 }
+    if along.hypot(across) <= 3.0 { within_three += 1 }
+  }
+
+  // In theory these are 39.3% and 98.9%. The margins are three times the sampling error.
+  expect 1480 <= within_one <= 1670
+  expect 3935 <= within_three <= 3976
+}
