@@ -126,3 +126,22 @@ pub fn Fix.ellipse(self) -> Ellipse {
     heading: @covariance.major_direction().to_degrees(),
   }
 }
+
+// How far the ray passes outside the ellipse when measured along the unit vector `direction`.
+fn Fix.clearance(self, ray: Ray, direction: Point) -> F64 {
+  reach = direction.dot(@covariance.times(direction)).sqrt()
+  direction.dot(@position - ray.origin).abs() - reach
+}
+
+pub fn Fix.is_behind(self, ray: Ray) -> Bool { ray.direction.dot(@position - ray.origin) < 0.0 }
+
+// How far the ray passes outside the ellipse, in its own standard deviations, or 0 if it touches.
+pub fn Fix.miss(self, ray: Ray) -> F64 {
+  var gap = @clearance(ray, ray.normal())
+  if @is_behind(ray) {
+    // The ray starts at its landmark, so that may be as close as it comes.
+    gap = max(gap, @clearance(ray, (@position - ray.origin).normalize_or_zero()))
+  }
+
+  max(gap, 0.0) / ray.spread(@position)
+}

@@ -82,3 +82,36 @@ test "the ellipse holds the fox as often as it should" {
   expect 1480 <= within_one <= 1670
   expect 3935 <= within_three <= 3976
 }
+
+// Its ellipse reaches 200 metres east and west, and 100 north and south.
+const wide = Fix { position: vec2(0.0, 0.0), covariance: Symmetric { xx: 40_000.0, yy: 10_000.0 } }
+
+test "a miss is measured from the ellipse's edge, in the bearing's standard deviations" {
+  // From 1,000 metres, a standard deviation of 2° is 34.907 metres.
+  expect wide.miss(ray(600.0, -800.0, 0.0, 2.0)).is_near(400.0 / 34.907, 0.001)
+  expect wide.miss(ray(-800.0, 600.0, 90.0, 2.0)).is_near(500.0 / 34.907, 0.001)
+  expect wide.miss(ray(199.0, -800.0, 0.0, 2.0)) == 0.0
+}
+
+test "a bearing that points away misses, unless it starts inside the ellipse" {
+  expect wide.miss(ray(0.0, -1000.0, 180.0, 2.0)).is_near(900.0 / 34.907, 0.001)
+  expect wide.miss(ray(0.0, each(-50.0, 0.0), 180.0, 2.0)) == 0.0
+}
+
+test "a miss is the gap to the nearest point on a tilted ellipse" (bearing: Bearing) {
+  fix = fix_of([ray(-900.0, -900.0, 45.0, 1.0), ray(0.0, -2000.0, 0.0, 3.0)])
+  line = Ray(vec2(700.0, 400.0), bearing, 20)
+  if fix.is_behind(line) { return }
+
+  ellipse = fix.ellipse()
+  axis = vec2(ellipse.heading.to_radians().sin(), ellipse.heading.to_radians().cos())
+  var gap = F64.infinity()
+  for tenths in 0..3600 {
+    angle = angles.to_radians(tenths)
+    edge = axis * (ellipse.semi_major * angle.cos())
+      + axis.perpendicular() * (ellipse.semi_minor * angle.sin())
+    gap = min(gap, line.direction.cross(edge - line.origin).abs())
+  }
+
+  expect fix.miss(line).is_near(gap / (line.origin.length() * line.sigma), 0.01)
+}
