@@ -53,7 +53,8 @@ fn Ray.gradient(self, point: Point) -> Point {
 
 fn Ray.points_toward(self, point: Point) -> Bool { @direction.dot(point - @origin) >= least_range }
 
-fn misfit(rays: [Ray], point: Point) -> F64 { rays.sum(ray => ray.residual(point).powi(2)) }
+// The sum that the fix makes least.
+pub fn misfit(rays: [Ray], point: Point) -> F64 { rays.sum(ray => ray.residual(point).powi(2)) }
 
 // Stansfield's closed form, for when the ranges aren't known yet and are taken to be equal.
 fn first_estimate(rays: [Ray]) -> Point? {

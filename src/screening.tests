@@ -1,0 +1,136 @@
+import vectors { vec2 }
+import ./angles
+import ./hunts { degrees_to, honest_rays, ray }
+
+fn solution_of(rays: [Ray]) -> Solution {
+  :solved(solution) = solve(rays) else panic("these rays have a fix")
+  solution
+}
+
+// These three cross at (0, 0).
+fn from_south() -> Ray { ray(0.0, -1000.0, 0.0, 2.0) }
+fn from_west() -> Ray { ray(-1000.0, 0.0, 90.0, 2.0) }
+fn from_north_east() -> Ray { ray(1000.0, 1000.0, 225.0, 2.0) }
+
+test "there's no fix from fewer than two bearings, or from two that don't cross" {
+  expect solve([]) is :too_few
+  expect solve([from_south()]) is :too_few
+  expect solve([from_south(), ray(500.0, 0.0, 10.0, 2.0)]) is :no_crossing
+}
+
+test "a bearing is kept just inside three standard deviations, and set aside just past them" {
+  // The others pin the fix to within 2 metres, and the sine of 6.1° is 3.04 times 2°.
+  sharp = [ray(0.0, -1000.0, 0.0, 0.1), ray(-1000.0, 0.0, 90.0, 0.1)]
+  expect solution_of([sharp[0], sharp[1], ray(0.0, 1000.0, 186.1, 2.0)]).used == [true, true, true]
+  expect solution_of([sharp[0], sharp[1], ray(0.0, 1000.0, 186.2, 2.0)]).used == [true, true, false]
+}
+
+test "a wild bearing is set aside wherever it comes, even if it claims to be the sharpest" {
+  var rays: List<Ray> = [from_south(), from_west(), from_north_east()]
+  place = each(0..4)
+  rays.insert(place, ray(800.0, -600.0, 350.0, each(0.1, 2.0)))
+  solution = solution_of(rays)
+  expect solution.used == List.filled_by(4, index => index != place)
+  expect solution.fix.position.length() < 1e-6
+  expect not solution.is_contested
+}
+
+test "a bearing read off the back of the antenna is set aside" {
+  solution = solution_of([from_south(), ray(1000.0, 1000.0, 45.0, 2.0), from_west()])
+  expect solution.used == [true, false, true]
+}
+
+test "in a tie the earlier bearings stand, until they're outvoted" {
+  wild = ray(-1000.0, 0.0, 120.0, 2.0)
+  tie = solution_of([from_south(), wild, from_west()])
+  expect tie.used == [true, true, false] and tie.is_contested
+
+  outvoted = solution_of([from_south(), wild, from_west(), from_north_east()])
+  expect outvoted.used == [true, false, true, true] and not outvoted.is_contested
+}
+
+test "bearings from one landmark don't agree just because they meet there" {
+  scattered = [ray(0.0, -1000.0, 120.0, 2.0), ray(0.0, -1000.0, 240.0, 2.0)]
+  solution = solution_of([scattered[0], scattered[1], from_south(), from_west()])
+  expect solution.used == [false, false, true, true]
+}
+
+// Turns the first `count` bearings 30° to 330° away from the fox, and mixes them with the rest.
+fn with_wild(edit rng: random.Rng, take rays: List<Ray>, count: Size) -> List<Ray> {
+  rng.shuffle(edit rays)
+  for edit wild in rays[..count] {
+    degrees = degrees_to(wild.origin, vec2(0.0, 0.0)) + 30.0 + 300.0 * rng.float()
+    wild = ray(wild.origin.x, wild.origin.y, degrees, wild.sigma.to_degrees())
+  }
+
+  rng.shuffle(edit rays)
+  rays
+}
+
+// The least cost of any settled group, from trying every group.
+fn least_cost(rays: [Ray]) -> F64? {
+  var costs = List<F64>()
+  indexes = List.filled_by(rays.size, index => index)
+  for bits in 0..1 << rays.size {
+    group = indexes.filter(index => (bits >> index) % 2 == 1)
+    used = group.map(index => rays[index])
+    fix = stansfield.locate(used) else continue
+    if indexes.filter(index => fix.miss(rays[index]) <= 3.0) == group {
+      costs.push(stansfield.misfit(used, fix.position) + 9.0 * F64(rays.size - used.size))
+    }
+  }
+
+  costs.min()
+}
+
+test "in small hunts the search does as well as trying every group" {
+  var rng = random.new(1)
+  for _ in 0..1000 {
+    count = rng.between(2, 7)
+    wild_count = rng.below(count / 2 + 1)
+    rays = with_wild(edit rng, honest_rays(edit rng, count), wild_count)
+    if least_cost(rays) is some(least) {
+      expect solution_of(rays).cost(rays) <= least + 2.0
+    } else {
+      expect solve(rays) is :no_crossing
+    }
+  }
+}
+
+test "honest bearings are seldom set aside" {
+  var rng = random.new(2), set_aside = 0
+  for _ in 0..1000 {
+    set_aside += solution_of(honest_rays(edit rng, 6)).used.count(is_used => not is_used)
+  }
+
+  expect set_aside <= 16  // By chance, 16 in 6,000 are over three sigmas from the fox itself.
+}
+
+test "wild bearings seldom send the teams astray, in a short log or a long one" {
+  (count, hunts_run) = each((7, 1000), (60, 100))
+  var rng = random.new(3), astray = 0
+  for _ in 0..hunts_run {
+    fix = solution_of(with_wild(edit rng, honest_rays(edit rng, count), count / 3)).fix
+    if fix.position.length() > 4.0 * fix.ellipse().semi_major { astray += 1 }
+  }
+
+  expect astray * 50 <= hunts_run
+}
+
+// There are few places, so that landmarks often coincide or line up.
+type Step = Int where -2 <= it <= 2
+
+test "any bearings give a real ellipse or a refusal" (
+  calls: List<(Step, Step, angles.Bearing, angles.Accuracy)>,
+) {
+  scale = each(0.5, 1000.0, 5e7)
+  rays = calls.map(((east, north, bearing, accuracy)) => {
+    Ray(vec2(F64(east), F64(north)) * scale, bearing, accuracy)
+  })
+
+  :solved(solution) = solve(rays) else return
+  ellipse = solution.fix.ellipse()
+  expect solution.fix.position.is_finite() and ellipse.heading.abs() <= 90.0
+  expect 0.0 < ellipse.semi_minor <= ellipse.semi_major < F64.infinity()
+  expect rays.all(each_ray => solution.fix.miss(each_ray).is_finite())
+}
