@@ -1,0 +1,47 @@
+// What each line that the operator enters does.
+import printf
+import unicode
+import ./calls { Mistake }
+import ./logbook { Logbook, NotPicked }
+import ./report
+
+pub type Reply = nothing | show(Text) | refuse(Text)
+
+const max_rivals_shown = 6
+
+// What was typed may have come through a pipe, so it mustn't be able to control the terminal.
+fn quote(typed: Str) -> Text { "\"{printf.replace_control_chars(typed)}\"" }
+
+fn explain_mistake(mistake: Mistake) -> Text {
+  form = "Enter LANDMARK BEARING ACCURACY, as in: tower 47.5 3"
+  match mistake {
+    :incomplete => "something is missing. {form}"
+    :bad_bearing(typed) => "{quote(typed)} isn't a bearing, such as 47.5 or 47:30. {form}"
+    :bad_accuracy(typed) => "{quote(typed)} isn't an accuracy from 0.1 to 180 degrees. {form}"
+  }
+}
+
+fn explain_pick(problem: NotPicked) -> Text {
+  if problem.rivals.is_empty() { return "no landmark matches {quote(problem.fragment)}" }
+  shown = problem.rivals.first_items(max_rivals_shown)
+  more = if problem.rivals.size > shown.size {
+    " or {problem.rivals.size - shown.size} more"
+  } else {
+    ""
+  }
+
+  "{quote(problem.fragment)} could be {shown.join(" or ")}{more}"
+}
+
+fn log_bearing(edit book: Logbook, line: Str) -> Reply {
+  call = calls.parse(line) catch mistake { return :refuse(explain_mistake(mistake)) }
+  book.enter(call) catch problem { return :refuse(explain_pick(problem)) }
+  :show("{report.entry(book, book.entries.size - 1)}\n{report.status(book)}")
+}
+
+pub fn respond(edit book: Logbook, line: Str) -> Reply {
+  // A line that's refused leaves the log as it was.
+  claim if result is :refuse(_) { identical(book, old book) }
+
+  if unicode.trim(line).is_empty() { :nothing } else { log_bearing(edit book, line) }
+}
