@@ -1,9 +1,13 @@
 // foxlog LANDMARKS
 //
-// Loads the landmarks, and then answers each line of standard input.
+// Loads the landmarks, and then answers each line that's typed at a terminal or piped in.
 import cli
 import io
+import screen_io { ScreenIo }
 import system
+import terminal
+import extra/prompt
+import extra/term_ui { Completions }
 import ./landmarks { InvalidList }
 import ./logbook { Logbook }
 import ./session
@@ -34,6 +38,36 @@ fn run_piped(edit book: Logbook) -> u8 {
   exit_code
 }
 
+fn run_at_terminal(edit book: Logbook) -> u8 {
+  var input = prompt.Input.new("fox> ", [])
+  terminal.prompt(screen => with ScreenIo = screen {
+    Console.print(session.greeting(book))
+    loop {
+      typed = match input.read(complete: before => {
+        Completions { start: 0, candidates: session.completions(book, before) }
+      }) {
+        :text(text) => text
+        :interrupted => continue
+        :eof => return 0
+      }
+
+      // A paste can hold several lines.
+      for line in typed.lines() {
+        match session.respond(edit book, line) {
+          :nothing => {}
+          :show(text) => Console.print("{text}\n")
+          :refuse(why) => io.print_error("Not logged: {why}\n")
+        }
+      }
+    }
+  })
+}
+
+fn run(edit book: Logbook) -> u8 {
+  if not Terminal.is_terminal(:input) { return run_piped(edit book) }
+  run_at_terminal(edit book) catch terminal.NoTerminal(_) { run_piped(edit book) }
+}
+
 fn main() -> u8 {
   options = cli.read<Options>("foxlog") catch e { return cli.report(e) }
   path = options.landmarks.path()
@@ -42,5 +76,5 @@ fn main() -> u8 {
     return complain(2, "{path}: {e.message}")
   }
 
-  run_piped(edit book) catch e { complain(2, "{e}") }
+  run(edit book) catch e { complain(2, "{e}") }
 }

@@ -1,5 +1,6 @@
 // These tests run the real main on a simulated machine.
-import server/scenarios { CommandResult, run_command }
+import extra/tui
+import server/scenarios { CommandResult, HostProcess, becomes_true, run_command, start_command }
 
 const places = """
   name,east,north
@@ -7,6 +8,7 @@ const places = """
   North Car Park,-1000,2000
   South Car Park,3000,-500
   Old Mill,3000,3000
+  Old Forge,0,0
   """
 
 fn with_tool(scene: fn()) {
@@ -69,5 +71,65 @@ test "a damaged line is logged or refused" (position: u8, new_byte: u8?) with sc
     result = run_command("places.csv", input: input)
     expect result.stdout.starts_with("#1 Old Mill ") or result.stderr.starts_with("foxlog: line ")
     expect result.exit_code == if result.stderr.is_empty() { 0 } else { 1 }
+  })
+}
+
+fn screen(app: HostProcess) -> Text {
+  var pane = tui.Pane.new(80, 24, 0)
+  _ = pane.push(app.terminal_output().bytes)
+  pane.frame(0).text()
+}
+
+// Types the keys, and waits for the screen to show the text.
+fn press(app: HostProcess, keys: Str, expected: Str) {
+  app.type_text(keys)
+  _ = becomes_true(1s, () => screen(app).contains(expected))
+  expect screen(app).contains(expected)
+}
+
+fn at_terminal(scene: fn(HostProcess)) {
+  with_tool(() => {
+    app = start_command("places.csv", has_terminal: true)
+    press(app, "", "fox>")
+    scene(app)
+  })
+}
+
+test "at a terminal, Tab completes a name, Up recalls a line and Ctrl-D ends" with scenarios {
+  at_terminal(app => {
+    press(app, "wtr\t", "fox> Water Tower")
+    press(app, "0 2\r", "#1 Water Tower 0.0° ±2.0°")
+    press(app, "north 90 1\r", "Fix: 2000 E, 2000 N, from 2 of 2 bearings")
+    press(app, "\u{1b}[A\r", "#3 North Car Park 90.0° ±1.0°")
+    app.type_text("\u{4}")
+    expect app.wait_for_exit(1s) == 0
+  })
+}
+
+test "Tab lists the names that fit, and keeps what was typed" with scenarios {
+  at_terminal(app => {
+    press(app, "park\t", "South Car Park")
+    expect screen(app).contains("North Car Park") and screen(app).contains("fox> park")
+  })
+}
+
+test "Tab doesn't trade a fragment for the start that its matches share" with scenarios {
+  at_terminal(app => {
+    press(app, "ld\t", "Old Forge")
+    expect screen(app).contains("fox> ld")
+  })
+}
+
+test "at a terminal, a mistake or Ctrl-C loses only its own line" with scenarios {
+  at_terminal(app => {
+    press(app, "tower 0 2\r", "#1 Water Tower")
+    press(app, "park 90 1\r", "Not logged: \"park\" could be North Car Park or South Car Park")
+    press(app, "mill 1\u{3}north 90 1\r", "#2 North Car Park")
+  })
+}
+
+test "each line of a paste is logged" with scenarios {
+  at_terminal(app => {
+    press(app, "\u{1b}[200~tower 0 2\rnorth 90 1\u{1b}[201~\r", "from 2 of 2 bearings")
   })
 }

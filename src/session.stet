@@ -2,18 +2,33 @@
 import printf
 import unicode
 import ./calls { Mistake }
+import ./landmarks
 import ./logbook { Logbook, NotPicked }
 import ./report
 
 pub type Reply = nothing | show(Text) | refuse(Text)
 
 const max_rivals_shown = 6
+const form = "Enter LANDMARK BEARING ACCURACY, as in: tower 47.5 3"
+
+pub fn greeting(book: Logbook) -> Text {
+  loaded = book.landmarks.size.with_noun("landmark", "landmarks")
+  "Fox Hunt Log, with {loaded}. Tab completes a name.\n{form}\n"
+}
+
+// What Tab may put in place of the text before the cursor: a name, and a space for the bearing.
+pub fn completions(book: Logbook, typed: Str) -> List<Text> {
+  if landmarks.pick(book.landmarks, typed) is :one(index) {
+    return ["{book.landmarks[index].name} "]
+  }
+
+  landmarks.matches(book.landmarks, typed).map(index => "{book.landmarks[index].name} ")
+}
 
 // What was typed may have come through a pipe, so it mustn't be able to control the terminal.
 fn quote(typed: Str) -> Text { "\"{printf.replace_control_chars(typed)}\"" }
 
 fn explain_mistake(mistake: Mistake) -> Text {
-  form = "Enter LANDMARK BEARING ACCURACY, as in: tower 47.5 3"
   match mistake {
     :incomplete => "something is missing. {form}"
     :bad_bearing(typed) => "{quote(typed)} isn't a bearing, such as 47.5 or 47:30. {form}"
