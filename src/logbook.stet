@@ -39,6 +39,12 @@ pub fn Logbook.enter(edit self, call: Call) {
   }
 }
 
+pub fn Logbook.remove_last(edit self) {
+  require not @entries.is_empty()
+
+  _ = @entries.pop()
+}
+
 pub fn Logbook.ray(self, entry: Entry) -> Ray {
   landmark = @landmarks[entry.landmark]
   Ray(vec2(F64(landmark.east), F64(landmark.north)), entry.bearing, entry.accuracy)

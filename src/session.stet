@@ -13,7 +13,8 @@ const form = "Enter LANDMARK BEARING ACCURACY, as in: tower 47.5 3"
 
 pub fn greeting(book: Logbook) -> Text {
   loaded = book.landmarks.size.with_noun("landmark", "landmarks")
-  "Fox Hunt Log, with {loaded}. Tab completes a name.\n{form}\n"
+  keys = "Tab completes a name, undo takes back the last bearing, and Ctrl-D ends."
+  "Fox Hunt Log, with {loaded}.\n{form}\n{keys}\n"
 }
 
 // What Tab may put in place of the text before the cursor: a name, and a space for the bearing.
@@ -54,9 +55,20 @@ fn log_bearing(edit book: Logbook, line: Str) -> Reply {
   :show("{report.entry(book, book.entries.size - 1)}\n{report.status(book)}")
 }
 
+fn undo(edit book: Logbook) -> Reply {
+  if book.entries.is_empty() { return :refuse("there's no bearing to take back") }
+  removed = report.entry(book, book.entries.size - 1)
+  book.remove_last()
+  :show("Took back {removed}\n{report.status(book)}")
+}
+
 pub fn respond(edit book: Logbook, line: Str) -> Reply {
   // A line that's refused leaves the log as it was.
   claim if result is :refuse(_) { identical(book, old book) }
 
-  if unicode.trim(line).is_empty() { :nothing } else { log_bearing(edit book, line) }
+  match unicode.trim(line).lower_ascii() {
+    "" => :nothing
+    "undo" => undo(edit book)
+    else => log_bearing(edit book, line)
+  }
 }

@@ -1,0 +1,26 @@
+fn new_book() -> Logbook {
+  Logbook(landmarks.parse("name,east,north\nSouth,0,-1000\nWest,-3000,0\nUndo Farm,1000,1000"))
+}
+
+test "undo takes back the last bearing, and shows the fix as it was" {
+  var book = new_book()
+  for line in ["south 0 2", "west 90 1"] { _ = respond(edit book, line) }
+  before = report.status(book)
+
+  expect respond(edit book, "undo 228 2") is :show(logged) and logged.starts_with("#3 Undo Farm")
+  expect report.status(book) != before
+  expect respond(edit book, " Undo ") == :show("Took back #3 Undo Farm 228.0° ±2.0°\n{before}")
+}
+
+test "undo is refused in an empty log" {
+  var book = new_book()
+  expect respond(edit book, "undo") == :refuse("there's no bearing to take back")
+}
+
+test "a long list of rivals is cut short" {
+  rows = List.filled_by(9, index => "Gate {index},0,0").join("\n")
+  var book = Logbook(landmarks.parse("name,east,north\n{rows}"))
+  expect respond(edit book, "gate 10 2") == :refuse(
+    "\"gate\" could be Gate 0 or Gate 1 or Gate 2 or Gate 3 or Gate 4 or Gate 5 or 3 more"
+  )
+}
