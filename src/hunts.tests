@@ -23,3 +23,16 @@ pub fn honest_rays(edit rng: random.Rng, count: Size) -> List<Ray> {
     ray(origin.x, origin.y, degrees_to(origin, vec2(0.0, 0.0)) + accuracy * rng.normal(), accuracy)
   })
 }
+
+// Bearings on a fox at (0, 0), from teams that call in by turns from 20 to 3,000 metres away.
+pub fn repeated_rays(edit rng: random.Rng, teams: Size, count: Size, accuracy: F64) -> List<Ray> {
+  origins = List.filled_by(teams, _ => {
+    side = (360.0 * rng.float()).to_radians()
+    vec2(side.sin(), side.cos()) * (20.0 + 2980.0 * rng.float())
+  })
+
+  List.filled_by(count, index => {
+    origin = origins[index % teams]
+    ray(origin.x, origin.y, degrees_to(origin, vec2(0.0, 0.0)) + accuracy * rng.normal(), accuracy)
+  })
+}

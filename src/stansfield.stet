@@ -17,14 +17,14 @@ pub data Fix { position: Point, covariance: Symmetric }
 // The ellipse at one standard deviation. `heading` is the major axis's, in degrees from -90 to 90.
 pub data Ellipse { semi_major: F64, semi_minor: F64, heading: F64 }
 
-// A range counts as at least this many metres, or a bearing from the fix itself would weigh
-// infinitely much.
-const least_range = 1.0
+// Closer than this many metres, a point is at the landmark, and has no direction from it.
+const least_range = 0.01
 
 // The search ends when its next step would be under this many of the fix's standard deviations.
 const tolerance = 1e-6
 const max_steps = 100
 const max_halvings = 30
+const max_crossings = 16
 
 pub fn Ray.new(origin: Point, bearing: Bearing, accuracy: Accuracy) -> Ray {
   angle = angles.to_radians(bearing)
@@ -33,22 +33,26 @@ pub fn Ray.new(origin: Point, bearing: Bearing, accuracy: Accuracy) -> Ray {
 
 fn Ray.normal(self) -> Point { @direction.perpendicular() }
 
+// The unit vector from the landmark to the point, or zero if the point is at the landmark.
+fn Ray.toward(self, point: Point) -> Point {
+  range = (point - @origin).length()
+  if range < least_range { Point.zero() } else { (point - @origin) / range }
+}
+
 // The standard deviation, in metres, of how far to one side the ray passes the point.
 fn Ray.spread(self, point: Point) -> F64 { @sigma * max((point - @origin).length(), least_range) }
 
 // How far to one side the ray passes the point, in standard deviations.
-fn Ray.residual(self, point: Point) -> F64 { @normal().dot(point - @origin) / @spread(point) }
+fn Ray.residual(self, point: Point) -> F64 { @normal().dot(@toward(point)) / @sigma }
 
-// The residual's gradient. Moving straight away from the landmark leaves the residual as it is.
+// What the bearing tells about a fix at the point: where it is across the line of sight, and
+// nothing about its range. With the ray's own normal here, two bearings from one landmark would
+// seem to give the range too, and the ellipse would be too small.
+fn Ray.sensitivity(self, point: Point) -> Point { @toward(point).perpendicular() / @spread(point) }
+
+// The residual's gradient.
 fn Ray.gradient(self, point: Point) -> Point {
-  offset = point - @origin
-  radial = if offset.length() > least_range {
-    offset * (@normal().dot(offset) / offset.length_squared())
-  } else {
-    Vec2.zero()
-  }
-
-  (@normal() - radial) / @spread(point)
+  @sensitivity(point) * @direction.dot(@toward(point))
 }
 
 fn Ray.points_toward(self, point: Point) -> Bool { @direction.dot(point - @origin) >= least_range }
@@ -57,7 +61,7 @@ fn Ray.points_toward(self, point: Point) -> Bool { @direction.dot(point - @origi
 pub fn misfit(rays: [Ray], point: Point) -> F64 { rays.sum(ray => ray.residual(point).powi(2)) }
 
 // Stansfield's closed form, for when the ranges aren't known yet and are taken to be equal.
-fn first_estimate(rays: [Ray]) -> Point? {
+fn closed_form(rays: [Ray]) -> Point? {
   var weights = Symmetric {}, pull = Point.zero()
   base = (try rays.first()).origin  // Working near the landmarks keeps the digits that matter.
   for ray in rays {
@@ -67,6 +71,28 @@ fn first_estimate(rays: [Ray]) -> Point? {
   }
 
   base + (try weights.inverse()).times(pull)
+}
+
+// Unlike the misfit, this tells a ray that points at the point from one that points away.
+fn aiming_error(rays: [Ray], point: Point) -> F64 {
+  rays.sum(ray => (ray.toward(point) - ray.direction).length_squared() / ray.sigma.powi(2))
+}
+
+// The misfit has several valleys. The closed form is drawn to landmarks that have given several
+// bearings, and so can be in the wrong one. So it competes with the crossings of a few pairs.
+fn starting_point(rays: [Ray]) -> Point? {
+  var points: List<Point> = [try closed_form(rays)]
+  crossings = min(rays.size, max_crossings)
+  for number in 0..crossings {
+    index = number * rays.size / crossings
+    elsewhere = rays[index..].first_where(ray => ray.origin != rays[index].origin)
+      else rays.first_where(ray => ray.origin != rays[index].origin)
+    if elsewhere is some(other) and closed_form([rays[index], other]) is some(point) {
+      points.push(point)
+    }
+  }
+
+  points.min_by(point => aiming_error(rays, point))
 }
 
 // Returns the end of the step, or of its half, quarter and so on, whichever first fits better.
@@ -83,7 +109,7 @@ fn step_downhill(rays: [Ray], from: Point, step: Point) -> Point? {
 // Takes Gauss-Newton steps to the least misfit. Repeating the closed form with the last ranges
 // would be simpler, but it slides onto a nearby landmark that has given two bearings.
 fn likeliest_point(rays: [Ray]) -> Point? {
-  var point = try first_estimate(rays)
+  var point = try starting_point(rays)
   for _ in 0..max_steps {
     var curvature = Symmetric {}, downhill = Point.zero()
     for ray in rays {
@@ -114,7 +140,7 @@ pub fn locate(rays: [Ray]) -> Fix? {
   if not is_ahead_of_two_places(rays, position) { return none }
 
   var information = Symmetric {}
-  for ray in rays { information.add_row(ray.normal() / ray.spread(position)) }
+  for ray in rays { information.add_row(ray.sensitivity(position)) }
 
   Fix { position, covariance: try information.inverse() }
 }
@@ -141,7 +167,7 @@ pub fn Fix.miss(self, ray: Ray) -> F64 {
   var gap = @clearance(ray, ray.normal())
   if @is_behind(ray) {
     // The ray starts at its landmark, so that may be as close as it comes.
-    gap = max(gap, @clearance(ray, (@position - ray.origin).normalize_or_zero()))
+    gap = max(gap, @clearance(ray, ray.toward(@position)))
   }
 
   max(gap, 0.0) / ray.spread(@position)

@@ -1,5 +1,5 @@
 import random
-import ./hunts { degrees_to, honest_rays, ray }
+import ./hunts { degrees_to, honest_rays, ray, repeated_rays }
 
 fn fix_of(rays: [Ray]) -> Fix { locate(rays) else panic("these rays cross") }
 
@@ -38,6 +38,15 @@ test "two bearings from a nearby landmark don't pull the fix onto it" {
   expect fix_of([near[0], near[1], ray(-2000.0, 0.0, 90.0, 5.0)]).position.length() < 0.01
 }
 
+test "two bearings from one landmark tell nothing about the range from it" {
+  fix = fix_of([
+    ray(0.0, -30.0, 355.0, 5.0),
+    ray(0.0, -30.0, 5.0, 5.0),
+    ray(-2000.0, 0.0, 90.0, 5.0),
+  ])
+  expect fix.ellipse().semi_major.is_near(174.533, 0.001)  // 2,000 metres times 5°
+}
+
 test "the fox can be at a landmark that has given a bearing" {
   rays = [ray(0.0, -900.0, 0.0, 2.0), ray(-900.0, 0.0, 90.0, 2.0), ray(0.0, 0.0, 123.0, 2.0)]
   expect fix_of(rays).position.length() < 0.01
@@ -64,6 +73,23 @@ test "no point on a grid, near or far, is likelier than the fix" (seed: u32) {
       }
     }
   }
+}
+
+test "with rough bearings from a few landmarks, the search seldom ends in a worse valley" {
+  var rng = random.new(1), worse = 0, refused = 0
+  for _ in 0..2000 {
+    rays = repeated_rays(edit rng, 3, 9, 15.0)
+    fix = locate(rays) else {
+      refused += 1
+      continue
+    }
+
+    if textbook_misfit(rays, fix.position) > textbook_misfit(rays, Point.zero()) { worse += 1 }
+  }
+
+  // The search is local, so now and then it ends in a valley that's shallower than the fox's.
+  expect worse <= 1
+  expect refused <= 20  // Teams in a row can give bearings that don't cross.
 }
 
 test "the ellipse holds the fox as often as it should" {
