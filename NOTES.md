@@ -9,6 +9,9 @@
 - **Which ellipse is "current"?** We take the one that's printed with the verdicts. So every bearing
   is judged afresh after each entry, and one that was set aside can come back. Otherwise a wild
   first bearing would lock out all the good ones after it.
+- **What if a bearing passes while it's out, and misses once it's in?** Then the rule has no stable
+  answer. If three or more others agree, we keep it out and say that it *wavers*. That happens in
+  about one simulated hunt in 2,000, mostly when a team is close to the fox.
 - **Does a line run behind the team too?** We say no, so a bearing that points away from the fix
   misses it.
 - **How are landmarks placed?** We take metres east and north on a flat map grid, with bearings
@@ -20,8 +23,8 @@
    359.9.
 2. Every bearing is from a landmark in my list, and the log never guesses between landmarks that
    fit what I typed equally well.
-3. A bearing is set aside exactly when its line passes more than three standard deviations outside
-   the ellipse that I'm shown.
+3. A bearing is set aside when its line passes more than three standard deviations outside the
+   ellipse that I'm shown. No other is, unless I'm told that it wavers.
 4. A bearing that's set aside has no part in the fix.
 5. I never get a fix from fewer than two bearings.
 6. The fix is the likeliest place for the transmitter, and its ellipse is an honest measure of how

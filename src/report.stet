@@ -25,6 +25,10 @@ fn ellipse(shape: Ellipse) -> Text {
 }
 
 fn reason(fix: Fix, ray: Ray) -> Text {
+  if fix.miss(ray) <= screening.max_miss {
+    return "wavers: it passes this ellipse, but goes over the limit as the fix is reworked"
+  }
+
   // This rounds up, so that a miss just over the limit isn't shown as equal to it.
   sigmas = ((fix.miss(ray) * 10.0).ceil() / 10.0).to_fixed(1)
   how = if fix.is_behind(ray) { "points away from the fix, and misses" } else { "misses" }

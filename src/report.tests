@@ -41,3 +41,14 @@ test "a miss just over the limit is shown as over it" {
 test "a close call is pointed out" {
   expect status_after(["south 0 2", "west 90 1", "west 100 1"]).lines()[3].starts_with("Close call")
 }
+
+test "a bearing that passes while it's out, and misses once it's in, stays out" {
+  rows = "A,200,-1000\nB,500,-1000\nC,-100,-400\nD,-300,600"
+  var book = Logbook(landmarks.parse("name,east,north\n{rows}"))
+  for line in ["a 340 3", "b 315 5", "c 305 1", "d 170 5"] { book.enter(calls.parse(line)) }
+
+  rays = book.entries.map(logged => book.ray(logged))
+  expect stansfield.locate(rays) is some(with_it) and with_it.miss(rays[2]) > 3.0
+  expect status(book).lines()[2]
+    == "Set aside: #3 C 305.0° ±1.0° wavers: it passes this ellipse, but goes over the limit as the fix is reworked"
+}

@@ -4,6 +4,9 @@
 // So this looks for a group that's *settled*, meaning that its own ellipse keeps all of it and none
 // of the rest. Dropping the worst bearing each time isn't enough, since one wild bearing can drag
 // the fix so far that a good one looks worst.
+//
+// Now and then the best group never settles, because a bearing passes while it's out and misses
+// once it's in. Such a bearing *wavers*, and stays out.
 import random
 import ./stansfield { Fix, Ray }
 
@@ -18,27 +21,33 @@ const close_call = 2.0
 // For each bearing, whether it's used.
 pub type Group = List<Bool>
 
-// `is_contested` means that another settled group is about as likely.
-pub data Solution { fix: Fix, used: Group, is_contested: Bool = false }
+// `is_contested` means that another group is about as likely.
+pub data Solution { fix: Fix, used: Group, has_waverers: Bool = false, is_contested: Bool = false }
 
 pub type Outcome = solved(Solution) | too_few | no_crossing
 
 pub spec fn passes(fix: Fix, ray: Ray) -> Bool { not (fix.miss(ray) > 3.0) }
 
-// The bearings that are set aside are just those that miss this fix's ellipse by over three sigmas.
-// The fix is what the others give by themselves, and there are at least two of them.
-pub spec fn follows_the_rules(fix: Fix, used: [Bool], rays: [Ray]) -> Bool {
-  used == rays.map(ray => passes(fix, ray))
-    and identical(stansfield.locate(rays.filter(ray => passes(fix, ray))), some(fix))
-    and rays.count(ray => passes(fix, ray)) >= 2
+pub spec fn used_rays(rays: [Ray], used: [Bool]) -> [Ray] {
+  range_list(0, min(rays.size, used.size)).filter(index => used[index]).map(index => rays[index])
+}
+
+pub spec fn follows_the_rules(solution: Solution, rays: [Ray]) -> Bool {
+  solution.used.size == rays.size
+    // A bearing that misses this fix's ellipse by over three sigmas is set aside.
+    and (every index in 0..rays.size {
+      if solution.used[index] { passes(solution.fix, rays[index]) }
+    })
+    // No other is, unless some waver.
+    and (solution.has_waverers or solution.used == rays.map(ray => passes(solution.fix, ray)))
+    // The fix is what the rest give by themselves, and there are at least two of them.
+    and identical(stansfield.locate(used_rays(rays, solution.used)), some(solution.fix))
+    and used_rays(rays, solution.used).size >= 2
 }
 
 fn members(rays: [Ray], group: [Bool]) -> List<Ray> {
-  claim every fix: Fix {
-    if group == rays.map(ray => passes(fix, ray)) {
-      identical(result, rays.filter(ray => passes(fix, ray)))
-    }
-  }
+  require group.size == rays.size
+  claim identical(result, used_rays(rays, group))
 
   var chosen = List<Ray>()
   for index, ray in rays {
@@ -50,20 +59,38 @@ fn members(rays: [Ray], group: [Bool]) -> List<Ray> {
 
 fn kept_by(fix: Fix, rays: [Ray]) -> Group { rays.map(ray => not (fix.miss(ray) > max_miss)) }
 
-// Fits and judges in turn, until nothing changes. It gives up at a group that's been tried, which
-// either goes round in a circle or leads to an answer that's already known.
-fn settle(rays: [Ray], take start: Group, edit tried: Set<Group>) -> Solution? {
-  claim if result is some(solution) { follows_the_rules(solution.fix, solution.used, rays) }
+// Fits and judges in turn, but lets no bearing back in, and so always ends. It takes three bearings
+// to overrule a waverer, since two always agree with each other.
+fn shed_waverers(rays: [Ray], take start: Group) -> Solution? {
+  claim if result is some(solution) { follows_the_rules(solution, rays) }
 
   var used = start
+  while used.count(is_used => is_used) >= 3 {
+    fix = try stansfield.locate(members(rays, used))
+    kept = kept_by(fix, rays)
+    staying = List.filled_by(rays.size, index => used[index] and kept[index])
+    if staying == used { return Solution { fix, used, has_waverers: kept != used } }
+    used = staying
+  }
+
+  none
+}
+
+// Fits and judges in turn, until nothing changes or the groups go round in a circle. It gives up at
+// a group that an earlier call has tried, since where that leads is already known.
+fn settle(rays: [Ray], take start: Group, edit tried: Set<Group>) -> Solution? {
+  claim if result is some(solution) { follows_the_rules(solution, rays) }
+
+  var used = start, path = List<Group>()
   while tried.add(used) {
     fix = try stansfield.locate(members(rays, used))
     kept = kept_by(fix, rays)
     if kept == used { return Solution { fix, used } }
+    path.push(used)
     used = kept
   }
 
-  none
+  if path.has(used) { shed_waverers(rays, used) } else { none }
 }
 
 fn starting_pairs(count: Size) -> List<(Size, Size)> {
@@ -80,14 +107,20 @@ fn starting_pairs(count: Size) -> List<(Size, Size)> {
   pairs
 }
 
-// Lower is likelier. A bearing that's set aside costs as much as one that's three sigmas off.
+// Lower is likelier. A bearing that's set aside costs as much as one that's three sigmas off, and
+// none costs more, or a wild one from inside the ellipse would count against the right group.
 fn Solution.cost(self, rays: [Ray]) -> F64 {
-  set_aside = @used.count(is_used => not is_used)
-  stansfield.misfit(members(rays, @used), @fix.position) + F64(set_aside) * max_miss * max_miss
+  var total = 0.0
+  for index, ray in rays {
+    sigmas = if @used[index] { min(ray.residual(@fix.position).abs(), max_miss) } else { max_miss }
+    total += sigmas * sigmas
+  }
+
+  total
 }
 
-fn settled_groups(rays: [Ray]) -> List<Solution> {
-  claim every solution in result { follows_the_rules(solution.fix, solution.used, rays) }
+fn candidates(rays: [Ray]) -> List<Solution> {
+  claim every solution in result { follows_the_rules(solution, rays) }
 
   var tried = Set<Group>(), found = List<Solution>()
   if settle(rays, List.filled(rays.size, true), edit tried) is some(all) { found.push(all) }
@@ -100,17 +133,21 @@ fn settled_groups(rays: [Ray]) -> List<Solution> {
   found
 }
 
-// Of the groups that are about as likely as the best, the one with the earliest bearings wins, so
-// that a new bearing has to outweigh the old ones to displace them.
+// Of the groups that are about as likely as the best, a settled one wins, and then the one with the
+// earliest bearings, so that a new bearing has to outweigh the old ones to displace them.
 pub fn solve(rays: [Ray]) -> Outcome {
   claim (result is :too_few) == (rays.size < 2)
-  claim if result is :solved(solution) { follows_the_rules(solution.fix, solution.used, rays) }
+  claim if result is :solved(solution) { follows_the_rules(solution, rays) }
 
   if rays.size < 2 { return :too_few }
 
-  found = settled_groups(rays)
+  found = candidates(rays)
   least = found.map(solution => solution.cost(rays)).min() else return :no_crossing
   contenders = found.filter(solution => solution.cost(rays) <= least + close_call)
-  earliest = contenders.max_by(solution => solution.used) else panic("the best is a contender")
-  :solved(Solution { ..earliest, is_contested: contenders.size > 1 })
+  earliest = contenders.max_by(solution => (not solution.has_waverers, solution.used))
+    else panic("the best is a contender")
+  :solved(Solution {
+    ..earliest,
+    is_contested: contenders.any(rival => rival.used != earliest.used),
+  })
 }

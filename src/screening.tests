@@ -1,6 +1,6 @@
 import vectors { vec2 }
 import ./angles
-import ./hunts { degrees_to, honest_rays, ray }
+import ./hunts { degrees_to, honest_rays, ray, repeated_rays }
 
 fn solution_of(rays: [Ray]) -> Solution {
   :solved(solution) = solve(rays) else panic("these rays have a fix")
@@ -76,7 +76,8 @@ fn least_cost(rays: [Ray]) -> F64? {
     used = group.map(index => rays[index])
     fix = stansfield.locate(used) else continue
     if indexes.filter(index => fix.miss(rays[index]) <= 3.0) == group {
-      costs.push(stansfield.misfit(used, fix.position) + 9.0 * F64(rays.size - used.size))
+      misfit = used.sum(each_ray => min(each_ray.residual(fix.position).powi(2), 9.0))
+      costs.push(misfit + 9.0 * F64(rays.size - used.size))
     }
   }
 
@@ -91,6 +92,7 @@ test "in small hunts the search does as well as trying every group" {
     rays = with_wild(edit rng, honest_rays(edit rng, count), wild_count)
     if least_cost(rays) is some(least) {
       expect solution_of(rays).cost(rays) <= least + 2.0
+      expect not solution_of(rays).has_waverers
     } else {
       expect solve(rays) is :no_crossing
     }
@@ -115,6 +117,14 @@ test "wild bearings seldom send the teams astray, in a short log or a long one" 
   }
 
   expect astray * 50 <= hunts_run
+}
+
+test "teams that keep calling in, some from near the fox, get a fix from most of their bearings" {
+  var rng = random.new(4)
+  for _ in 0..500 {
+    solution = solution_of(with_wild(edit rng, repeated_rays(edit rng, 6, 40, 5.0), 6))
+    expect solution.used.count(is_used => is_used) >= 25
+  }
 }
 
 // There are few places, so that landmarks often coincide or line up.

@@ -43,7 +43,7 @@ fn Ray.toward(self, point: Point) -> Point {
 fn Ray.spread(self, point: Point) -> F64 { @sigma * max((point - @origin).length(), least_range) }
 
 // How far to one side the ray passes the point, in standard deviations.
-fn Ray.residual(self, point: Point) -> F64 { @normal().dot(@toward(point)) / @sigma }
+pub fn Ray.residual(self, point: Point) -> F64 { @normal().dot(@toward(point)) / @sigma }
 
 // What the bearing tells about a fix at the point: where it is across the line of sight, and
 // nothing about its range. With the ray's own normal here, two bearings from one landmark would
@@ -58,7 +58,7 @@ fn Ray.gradient(self, point: Point) -> Point {
 fn Ray.points_toward(self, point: Point) -> Bool { @direction.dot(point - @origin) >= least_range }
 
 // The sum that the fix makes least.
-pub fn misfit(rays: [Ray], point: Point) -> F64 { rays.sum(ray => ray.residual(point).powi(2)) }
+fn misfit(rays: [Ray], point: Point) -> F64 { rays.sum(ray => ray.residual(point).powi(2)) }
 
 // Stansfield's closed form, for when the ranges aren't known yet and are taken to be equal.
 fn closed_form(rays: [Ray]) -> Point? {
