@@ -30,3 +30,22 @@
 6. The fix is the likeliest place for the transmitter, and its ellipse is an honest measure of how
    far off it may be.
 7. A line that's refused leaves the log as it was.
+
+## Other rules that a user would notice
+
+- An angle below 0° or from 360° up is brought round the compass, so -10 is 350.0°. A half rounds
+  away from zero.
+- An accuracy is required. It's kept in tenths too, and has to be from 0.1° to 180°.
+- Minutes that stand apart need their `'`. In `park 2 47 3`, the 2 is part of the name.
+- A whole name picks its landmark. Failing that, the names that have each typed word unbroken are
+  considered, and then those with its letters in order. If several fit, the line is refused and
+  they're listed. Case is ignored, and so are accents, except to tell two whole names apart.
+- A landmark list is refused if it's empty, or has a blank name, a name twice, or a coordinate
+  beyond 100,000 km. Other columns are ignored.
+- A fix also needs bearings that point toward it from two different places. So there's none from
+  bearings that are parallel, cross behind a team, or all come from one landmark.
+- While there's no fix, there's no ellipse, and nothing is listed as set aside.
+- When different choices of bearings each meet rule 3, the likeliest that's found wins. If it's a
+  close call, the earlier bearings stand, and the log says so.
+- In a log of more than 32 bearings, the search starts from a fixed sample of pairs and not from
+  every pair. The same log always gives the same fix.
