@@ -2,20 +2,7 @@
 
 ## Open questions about the spec
 
-- **Whose standard deviations, and which ellipse?** We take the ellipse at one standard deviation,
-  and measure the gap between its edge and the line in the bearing's own standard deviations: the
-  team's accuracy times its range to the fix. Measured in the ellipse's, an honest but rough
-  bearing would be set aside just because the others are sharp.
-- **Which ellipse is "current"?** We take the one that's printed with the verdicts. So every bearing
-  is judged afresh after each entry, and one that was set aside can come back. Otherwise a wild
-  first bearing would lock out all the good ones after it.
-- **What if a bearing passes while it's out, and misses once it's in?** Then the rule has no stable
-  answer. If three or more others agree, we keep it out and say that it *wavers*. That happens in
-  about one simulated hunt in 2,000, mostly when a team is close to the fox.
-- **Does a line run behind the team too?** We say no, so a bearing that points away from the fix
-  misses it.
-- **How are landmarks placed?** We take metres east and north on a flat map grid, with bearings
-  clockwise from grid north. Nothing corrects for magnetic north.
+None.
 
 ## Rules that must always hold
 
@@ -24,12 +11,20 @@
 2. Every bearing is from a landmark in my list, and the log never guesses between landmarks that
    fit what I typed equally well.
 3. A bearing is set aside when its line passes more than three standard deviations outside the
-   ellipse that I'm shown. No other is, unless I'm told that it wavers.
+   ellipse that I'm shown. No other is, unless I'm told that it wavers. The miss is measured from
+   the edge of the 1σ ellipse, in the bearing's own deviations: the team's accuracy times its range
+   to the fix.
 4. A bearing that's set aside has no part in the fix.
 5. I never get a fix from fewer than two bearings.
 6. The fix is the likeliest place for the transmitter, and its ellipse is an honest measure of how
    far off it may be.
 7. A line that's refused leaves the log as it was.
+8. Every bearing is judged afresh after each entry, so one that was set aside can come back.
+9. A bearing *wavers* if it passes while it's out, and misses once it's in. If three or more others
+   agree, it stays out, and I'm told.
+10. A line doesn't run behind its team, so a bearing that points away from the fix misses it.
+11. Places are metres east and north on a flat map grid, and bearings are clockwise from grid north.
+    Nothing corrects for magnetic north.
 
 ## Other rules that a user would notice
 
