@@ -52,3 +52,47 @@ test "a bearing that passes while it's out, and misses once it's in, stays out" 
   expect status(book).lines()[2]
     == "Set aside: #3 C 305.0° ±1.0° wavers: it passes this ellipse, but goes over the limit as the fix is reworked"
 }
+
+const example = """
+  name,east,north
+  Water Tower,431200,5618400
+  North Car Park,430100,5622300
+  South Car Park,432900,5617100
+  Old Mill,434600,5621500
+  St Anne's Church,428700,5619600
+  Radio Mast,433800,5623400
+  """
+
+fn example_log(lines: [Str]) -> Logbook {
+  var book = Logbook(landmarks.parse(example))
+  for line in lines { book.enter(calls.parse(line)) }
+  book
+}
+
+fn fix_line(lines: [Str]) -> Text { status(example_log(lines)).lines()[0] }
+
+test "the fix is at a team's landmark when the others cross behind it, in any order" {
+  var lines: List<Str> = ["mill 198 15", "north 154 15"]
+  if each(false, true) { lines.reverse() }
+  lines.insert(each(0..3), "south 352 2")
+  expect fix_line(lines) == "Fix: 432900 E, 5617100 N, from 3 of 3 bearings"
+}
+
+test "sharp bearings don't put the fix behind a team either" {
+  at_tower = "Fix: 431200 E, 5618400 N, from 3 of 3 bearings"
+  expect fix_line(["tower 298 2", "south 309 3", "church 112 5"]) == at_tower
+  expect fix_line(["mast 207 2", "tower 351 5", "church 117 3"]) == at_tower
+}
+
+test "a bearing that points away from a distant fix is set aside, and doesn't draw it" {
+  expect status(example_log(["tower 22.5 2", "north 132:30 3", "church 74 3", "mill 69 2"])) == """
+    Fix: 432071 E, 5620522 N, from 3 of 4 bearings
+    Ellipse (1σ): ±124 m along 21°/201°, ±76 m across
+    Set aside: #4 Old Mill 69.0° ±2.0° points away from the fix, and misses the ellipse by 27.6σ (limit 3σ)
+    """
+}
+
+test "a landmark that only one other place points toward is no fix" {
+  expect fix_line(["tower 22.5 2", "north 312.5 3"])
+    == "No fix: the bearings don't agree on a crossing ahead of two landmarks."
+}
