@@ -36,3 +36,24 @@ pub fn repeated_rays(edit rng: random.Rng, teams: Size, count: Size, accuracy: F
     ray(origin.x, origin.y, degrees_to(origin, vec2(0.0, 0.0)) + accuracy * rng.normal(), accuracy)
   })
 }
+
+// One honest bearing each from three to six of the example's landmarks, on a fox anywhere in the
+// rectangle that they span. The map is shifted to put the fox at (0, 0).
+pub fn example_rays(edit rng: random.Rng) -> List<Ray> {
+  var places: List<Point> = [
+    vec2(2500.0, 1300.0),
+    vec2(1400.0, 5200.0),
+    vec2(4200.0, 0.0),
+    vec2(5900.0, 4400.0),
+    vec2(0.0, 2500.0),
+    vec2(5100.0, 6300.0),
+  ]
+  rng.shuffle(edit places)
+  places.truncate(3 + rng.below(4))
+  fox = vec2(5900.0 * rng.float(), 6300.0 * rng.float())
+  places.map(place => {
+    origin = place - fox
+    accuracy = [2.0, 3.0, 5.0, 10.0, 15.0][rng.below(5)]
+    ray(origin.x, origin.y, degrees_to(place, fox) + accuracy * rng.normal(), accuracy)
+  })
+}

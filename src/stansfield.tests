@@ -1,5 +1,5 @@
 import random
-import ./hunts { degrees_to, honest_rays, ray, repeated_rays }
+import ./hunts { degrees_to, example_rays, honest_rays, ray, repeated_rays }
 
 fn fix_of(rays: [Ray]) -> Fix { locate(rays) else panic("these rays cross") }
 
@@ -52,11 +52,13 @@ test "the fox can be at a landmark that has given a bearing" {
   expect fix_of(rays).position.length() < 0.01
 }
 
-// Stansfield's sum, from the angles alone.
+// Stansfield's sum, from the angles alone. A bearing is as far from a place behind its team as its
+// landmark is, which is the whole of the range.
 fn textbook_misfit(rays: [Ray], point: Point) -> F64 {
   rays.sum(each_ray => {
     error = degrees_to(each_ray.origin, point) - degrees_to(Point.zero(), each_ray.direction)
-    (error.to_radians().sin() / each_ray.sigma).powi(2)
+    share_of_range = if error.to_radians().cos() < 0.0 { 1.0 } else { error.to_radians().sin() }
+    (share_of_range / each_ray.sigma).powi(2)
   })
 }
 
@@ -73,6 +75,37 @@ test "no point on a grid, near or far, is likelier than the fix" (seed: u32) {
       }
     }
   }
+}
+
+// The fox, places all round the fix, and places along each bearing from its landmark to far away.
+fn rival_places(rays: [Ray], fix: Point) -> List<Point> {
+  var places: List<Point> = [Point.zero()]
+  for range in [0.01, 30.0, 100.0, 300.0, 1000.0, 2000.0, 4000.0, 1e4, 1e6] {
+    for each_ray in rays { places.push(each_ray.origin + each_ray.direction * range) }
+    for step in 0..6 {
+      places.push(fix + vec2(F64(step).sin(), F64(step).cos()) * range)
+    }
+  }
+
+  places
+}
+
+test "wherever the fox is among the teams, no place is likelier than the fix" {
+  var rng = random.new(1), worse = 0, refused = 0
+  for _ in 0..5000 {
+    rays = example_rays(edit rng)
+    fix = locate(rays) else {
+      refused += 1
+      continue
+    }
+
+    least = textbook_misfit(rays, fix.position)
+    places = rival_places(rays, fix.position)
+    if places.any(place => textbook_misfit(rays, place) < least - 1e-3) { worse += 1 }
+  }
+
+  expect worse == 0
+  expect refused <= 5  // Rough bearings on a fox beyond the teams can fail to cross.
 }
 
 test "with rough bearings from a few landmarks, the search seldom ends in a worse valley" {
