@@ -22,7 +22,9 @@ None.
 8. Every bearing is judged afresh after each entry, so one that was set aside can come back.
 9. A bearing *wavers* if it passes while it's out, and misses once it's in. If three or more others
    agree, it stays out, and I'm told.
-10. A line doesn't run behind its team, so a bearing that points away from the fix misses it.
+10. A line doesn't run behind its team, in finding the fix or in judging a miss. A bearing is as far
+    from a place behind its team as its landmark is, so a place never counts as likely because it's
+    on the line back there.
 11. Places are metres east and north on a flat map grid, and bearings are clockwise from grid north.
     Nothing corrects for magnetic north.
 
@@ -37,10 +39,13 @@ None.
   they're listed. Case is ignored, and so are accents, except to tell two whole names apart.
 - A landmark list is refused if it's empty, or has a blank name, a name twice, or a coordinate
   beyond 100,000 km. Other columns are ignored.
-- A fix also needs bearings that point toward it from two different places. So there's none from
-  bearings that are parallel, cross behind a team, or all come from one landmark.
+- A fix also needs bearings that point toward it from two different places. It may be a landmark,
+  and then it needs two others. There's none from bearings that are parallel, all come from one
+  landmark, or fan out so that places get likelier the further off they are.
+- Bearings from one landmark disagree as much at the landmark as they do just beside it, so a team
+  that calls in often doesn't draw the fix onto itself.
 - While there's no fix, there's no ellipse, and nothing is listed as set aside.
 - When different choices of bearings each meet rule 3, the likeliest that's found wins. If it's a
   close call, the earlier bearings stand, and the log says so.
-- In a log of more than 32 bearings, the search starts from a fixed sample of pairs and not from
-  every pair. The same log always gives the same fix.
+- In a log of more than 32 bearings, the search starts from a fixed sample of pairs and landmarks,
+  and not from them all. The same log always gives the same fix.

@@ -10,6 +10,24 @@ fn status_after(lines: [Str]) -> Text {
   status(book)
 }
 
+const example = """
+  name,east,north
+  Water Tower,431200,5618400
+  North Car Park,430100,5622300
+  South Car Park,432900,5617100
+  Old Mill,434600,5621500
+  St Anne's Church,428700,5619600
+  Radio Mast,433800,5623400
+  """
+
+fn example_log(lines: [Str]) -> Logbook {
+  var book = Logbook(landmarks.parse(example))
+  for line in lines { book.enter(calls.parse(line)) }
+  book
+}
+
+fn fix_line(lines: [Str]) -> Text { status(example_log(lines)).lines()[0] }
+
 test "a fix comes with its ellipse" {
   expect status_after(["south 0 0.5", "west 90 1"]) == """
     Fix: 0 E, 0 N, from 2 of 2 bearings
@@ -43,33 +61,19 @@ test "a close call is pointed out" {
 }
 
 test "a bearing that passes while it's out, and misses once it's in, stays out" {
-  rows = "A,200,-1000\nB,500,-1000\nC,-100,-400\nD,-300,600"
-  var book = Logbook(landmarks.parse("name,east,north\n{rows}"))
-  for line in ["a 340 3", "b 315 5", "c 305 1", "d 170 5"] { book.enter(calls.parse(line)) }
-
+  book = example_log(["church 119 3", "tower 95 5", "north 147 5", "mill 231 2"])
   rays = book.entries.map(logged => book.ray(logged))
   expect stansfield.locate(rays) is some(with_it) and with_it.miss(rays[2]) > 3.0
   expect status(book).lines()[2]
-    == "Set aside: #3 C 305.0° ±1.0° wavers: it passes this ellipse, but goes over the limit as the fix is reworked"
+    == "Set aside: #3 North Car Park 147.0° ±5.0° wavers: it passes this ellipse, but goes over the limit as the fix is reworked"
 }
 
-const example = """
-  name,east,north
-  Water Tower,431200,5618400
-  North Car Park,430100,5622300
-  South Car Park,432900,5617100
-  Old Mill,434600,5621500
-  St Anne's Church,428700,5619600
-  Radio Mast,433800,5623400
-  """
-
-fn example_log(lines: [Str]) -> Logbook {
-  var book = Logbook(landmarks.parse(example))
-  for line in lines { book.enter(calls.parse(line)) }
-  book
+test "a sharp bearing from just past the others' crossing moves the fix to its landmark" {
+  rows = "A,200,-1000\nB,500,-1000\nC,-100,-400\nD,-300,600"
+  var book = Logbook(landmarks.parse("name,east,north\n{rows}"))
+  for line in ["a 340 3", "b 315 5", "c 305 1", "d 170 5"] { book.enter(calls.parse(line)) }
+  expect status(book).lines()[0] == "Fix: -100 E, -400 N, from 4 of 4 bearings"
 }
-
-fn fix_line(lines: [Str]) -> Text { status(example_log(lines)).lines()[0] }
 
 test "the fix is at a team's landmark when the others cross behind it, in any order" {
   var lines: List<Str> = ["mill 198 15", "north 154 15"]

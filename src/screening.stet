@@ -11,9 +11,13 @@ import random
 import ./stansfield { Fix, Ray }
 
 pub const max_miss = 3.0
+const max_cost = max_miss * max_miss
 
 // Every pair of bearings is tried as a start while there are at most this many pairs.
 const max_pairs = 500
+
+// So is each bearing's landmark, while there are at most this many bearings.
+const max_landmarks = 32
 
 // Groups whose costs differ by no more than this are about as likely: the odds are under 3 to 1.
 const close_call = 2.0
@@ -112,8 +116,7 @@ fn starting_pairs(count: Size) -> List<(Size, Size)> {
 fn Solution.cost(self, rays: [Ray]) -> F64 {
   var total = 0.0
   for index, ray in rays {
-    sigmas = if @used[index] { min(ray.residual(@fix.position).abs(), max_miss) } else { max_miss }
-    total += sigmas * sigmas
+    total += if @used[index] { min(ray.misfit(@fix.position), max_cost) } else { max_cost }
   }
 
   total
@@ -128,6 +131,14 @@ fn candidates(rays: [Ray]) -> List<Solution> {
   for (first, second) in starting_pairs(rays.size) {
     pair = List.filled_by(rays.size, index => index == first or index == second)
     if settle(rays, pair, edit tried) is some(solution) { found.push(solution) }
+  }
+
+  // No pair need cross near a fix that's at a landmark, so start from those that agree on one too.
+  landmarks = min(rays.size, max_landmarks)
+  for number in 0..landmarks {
+    landmark = rays[number * rays.size / landmarks].origin
+    agreeing = rays.map(ray => ray.origin == landmark or ray.misfit(landmark) <= max_cost)
+    if settle(rays, agreeing, edit tried) is some(solution) { found.push(solution) }
   }
 
   found

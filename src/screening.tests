@@ -55,6 +55,17 @@ test "bearings from one landmark don't agree just because they meet there" {
   expect solution.used == [false, false, true, true]
 }
 
+test "a fix at a landmark is found though no pair of bearings leads there" {
+  solution = solution_of([
+    ray(695.0, -1300.0, 276.9, 5.0),
+    ray(-1004.0, -740.0, 55.2, 4.0),
+    ray(-2456.0, 2396.0, 282.4, 2.0),
+    ray(2770.0, 1375.0, 238.5, 3.0),
+  ])
+  expect solution.used == [true, true, false, true]
+  expect (solution.fix.position - vec2(-1004.0, -740.0)).length() < 0.01
+}
+
 // Turns the first `count` bearings 30° to 330° away from the fox, and mixes them with the rest.
 fn with_wild(edit rng: random.Rng, take rays: List<Ray>, count: Size) -> List<Ray> {
   rng.shuffle(edit rays)
@@ -76,7 +87,7 @@ fn least_cost(rays: [Ray]) -> F64? {
     used = group.map(index => rays[index])
     fix = stansfield.locate(used) else continue
     if indexes.filter(index => fix.miss(rays[index]) <= 3.0) == group {
-      misfit = used.sum(each_ray => min(each_ray.residual(fix.position).powi(2), 9.0))
+      misfit = used.sum(each_ray => min(each_ray.misfit(fix.position), 9.0))
       costs.push(misfit + 9.0 * F64(rays.size - used.size))
     }
   }

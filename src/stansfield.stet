@@ -2,7 +2,8 @@
 //
 // A bearing with standard deviation σ, taken at range d, is expected to pass σ·d to one side of the
 // transmitter. If it passes at distance p, the likeliest place is the one with the least sum of
-// (p / σ·d)². Points are in metres, with x east and y north.
+// (p / σ·d)². A line doesn't run behind its team, so for a place back there p is d. Points are in
+// metres, with x east and y north.
 import vectors { Vec2, vec2 }
 import ./angles { Accuracy, Bearing }
 import ./matrix { Symmetric }
@@ -17,14 +18,26 @@ pub data Fix { position: Point, covariance: Symmetric }
 // The ellipse at one standard deviation. `heading` is the major axis's, in degrees from -90 to 90.
 pub data Ellipse { semi_major: F64, semi_minor: F64, heading: F64 }
 
-// Closer than this many metres, a point is at the landmark, and has no direction from it.
+// Closer than this many metres, a point is at the landmark.
 const least_range = 0.01
+
+// A fix at a landmark is put this many metres from it, so that it has a direction from there. That
+// way two bearings from one landmark disagree at it just as much as they do beside it.
+const hair = 0.001
 
 // The search ends when its next step would be under this many of the fix's standard deviations.
 const tolerance = 1e-6
 const max_steps = 100
 const max_halvings = 30
 const max_crossings = 16
+const max_guesses = 4
+
+// Misfits that are closer than this differ only by rounding.
+const same_misfit = 1e-9
+
+// The search starts again from the nearest few landmarks, unless their misfit is this much worse.
+const max_landmarks = 8
+const hopeless = 25.0
 
 pub fn Ray.new(origin: Point, bearing: Bearing, accuracy: Accuracy) -> Ray {
   angle = angles.to_radians(bearing)
@@ -34,31 +47,52 @@ pub fn Ray.new(origin: Point, bearing: Bearing, accuracy: Accuracy) -> Ray {
 fn Ray.normal(self) -> Point { @direction.perpendicular() }
 
 // The unit vector from the landmark to the point, or zero if the point is at the landmark.
-fn Ray.toward(self, point: Point) -> Point {
-  range = (point - @origin).length()
-  if range < least_range { Point.zero() } else { (point - @origin) / range }
-}
+fn Ray.toward(self, point: Point) -> Point { (point - @origin).normalize_or_zero() }
+
+fn Ray.range(self, point: Point) -> F64 { (point - @origin).length() }
 
 // The standard deviation, in metres, of how far to one side the ray passes the point.
-fn Ray.spread(self, point: Point) -> F64 { @sigma * max((point - @origin).length(), least_range) }
+fn Ray.spread(self, point: Point) -> F64 { @sigma * max(@range(point), least_range) }
 
-// How far to one side the ray passes the point, in standard deviations.
-pub fn Ray.residual(self, point: Point) -> F64 { @normal().dot(@toward(point)) / @sigma }
-
-// What the bearing tells about a fix at the point: where it is across the line of sight, and
-// nothing about its range. With the ray's own normal here, two bearings from one landmark would
-// seem to give the range too, and the ellipse would be too small.
-fn Ray.sensitivity(self, point: Point) -> Point { @toward(point).perpendicular() / @spread(point) }
-
-// The residual's gradient.
-fn Ray.gradient(self, point: Point) -> Point {
-  @sensitivity(point) * @direction.dot(@toward(point))
+// The ray's (p / σ·d)², for any place in the direction `sight` from its landmark.
+fn Ray.misfit_along(self, sight: Point) -> F64 {
+  if @direction.dot(sight) <= 0.0 { return 1.0 / @sigma.powi(2) }
+  @normal().dot(sight).powi(2) / (sight.length_squared() * @sigma.powi(2))
 }
+
+// The square of how far the ray passes from the point, in standard deviations.
+pub fn Ray.misfit(self, point: Point) -> F64 { @misfit_along(point - @origin) }
 
 fn Ray.points_toward(self, point: Point) -> Bool { @direction.dot(point - @origin) >= least_range }
 
 // The sum that the fix makes least.
-fn misfit(rays: [Ray], point: Point) -> F64 { rays.sum(ray => ray.residual(point).powi(2)) }
+fn misfit(rays: [Ray], point: Point) -> F64 { rays.sum(ray => ray.misfit(point)) }
+
+// The same sum for rays that share a landmark, or for a place so far away that they might as well.
+fn misfit_along(rays: [Ray], sight: Point) -> F64 { rays.sum(ray => ray.misfit_along(sight)) }
+
+// The directions of the rays' lines, weighted by how sharp they are.
+fn lines_of(rays: [Ray]) -> Symmetric {
+  var lines = Symmetric {}
+  for ray in rays { lines.add_row(ray.direction / ray.sigma) }
+  lines
+}
+
+// The unit vector with the least `misfit_along`. For the rays that it's ahead of, that's their
+// principal axis, so it's only a matter of guessing which those are.
+fn common_direction(rays: [Ray]) -> Point {
+  require not rays.is_empty()
+
+  guesses = min(rays.size, max_guesses)
+  axes = List.filled_by(guesses, number => {
+    guess = rays[number * rays.size / guesses].direction
+    angle = lines_of(rays.filter(ray => ray.direction.dot(guess) > 0.0)).major_direction()
+    axis = vec2(angle.sin(), angle.cos())
+    if axis.dot(guess) < 0.0 { -axis } else { axis }
+  })
+
+  axes.min_by(axis => misfit_along(rays, axis)) else panic("there's a guess")
+}
 
 // Stansfield's closed form, for when the ranges aren't known yet and are taken to be equal.
 fn closed_form(rays: [Ray]) -> Point? {
@@ -71,11 +105,6 @@ fn closed_form(rays: [Ray]) -> Point? {
   }
 
   base + (try weights.inverse()).times(pull)
-}
-
-// Unlike the misfit, this tells a ray that points at the point from one that points away.
-fn aiming_error(rays: [Ray], point: Point) -> F64 {
-  rays.sum(ray => (ray.toward(point) - ray.direction).length_squared() / ray.sigma.powi(2))
 }
 
 // The misfit has several valleys. The closed form is drawn to landmarks that have given several
@@ -92,7 +121,7 @@ fn starting_point(rays: [Ray]) -> Point? {
     }
   }
 
-  points.min_by(point => aiming_error(rays, point))
+  points.min_by(point => misfit(rays, point))
 }
 
 // Returns the end of the step, or of its half, quarter and so on, whichever first fits better.
@@ -106,43 +135,107 @@ fn step_downhill(rays: [Ray], from: Point, step: Point) -> Point? {
   none
 }
 
-// Takes Gauss-Newton steps to the least misfit. Repeating the closed form with the last ranges
-// would be simpler, but it slides onto a nearby landmark that has given two bearings.
-fn likeliest_point(rays: [Ray]) -> Point? {
-  var point = try starting_point(rays)
+// Takes Gauss-Newton steps down the valley that the start is in. Repeating the closed form with the
+// last ranges would be simpler, but it slides onto a nearby landmark that has given two bearings.
+fn descend(rays: [Ray], start: Point) -> Point {
+  var point = start
   for _ in 0..max_steps {
     var curvature = Symmetric {}, downhill = Point.zero()
     for ray in rays {
-      gradient = ray.gradient(point)
+      sight = ray.toward(point)
+
+      // Behind its team, a ray's misfit is level.
+      gradient = sight.perpendicular() * (max(ray.direction.dot(sight), 0.0) / ray.spread(point))
       curvature.add_row(gradient)
-      downhill -= gradient * ray.residual(point)
+      downhill -= gradient * (ray.normal().dot(sight) / ray.sigma)
     }
 
-    step = (try curvature.inverse()).times(downhill)
-    if step.dot(downhill) < tolerance * tolerance { return point }
-    point = step_downhill(rays, point, step) else return point
+    step = (curvature.inverse() else break).times(downhill)
+    if step.dot(downhill) < tolerance * tolerance { break }
+    point = step_downhill(rays, point, step) else break
   }
 
-  none
+  point
 }
 
-// Lines also cross behind the teams, and at a landmark that has given two. Neither is a fix.
+fn nearest_landmarks(rays: [Ray], point: Point) -> List<Point> {
+  var nearest = List<Point>()
+  for ray in rays {
+    range_squared = (ray.origin - point).length_squared()
+    place = nearest.partition_point(other => (other - point).length_squared() <= range_squared)
+    if place < max_landmarks and not nearest.has(ray.origin) {
+      nearest.insert(place, ray.origin)
+      nearest.truncate(max_landmarks)
+    }
+  }
+
+  nearest
+}
+
+// If the rays fan out, places get likelier the further off they are, and none is the likeliest.
+fn beats_the_horizon(rays: [Ray], least: F64) -> Bool {
+  (_, lower_bound) = lines_of(rays).eigenvalues()
+  least < lower_bound or least < misfit_along(rays, common_direction(rays))
+}
+
+// A landmark is the tip of its bearing's valley, and steps can neither end on it nor get round it
+// from behind. So it's tried by itself, and so are two starts out along its bearing.
+fn likeliest_point(rays: [Ray]) -> Point? {
+  var best = descend(rays, try starting_point(rays))
+  var least = misfit(rays, best)
+  if least < same_misfit { return best }
+
+  for landmark in nearest_landmarks(rays, best) {
+    sight = common_direction(rays.filter(ray => ray.origin == landmark))
+    tip = landmark + sight * hair
+    tip_misfit = misfit(rays, tip)
+    if tip_misfit > least + hopeless { continue }
+    if tip_misfit < least {
+      best = tip
+      least = tip_misfit
+    }
+
+    mean_range = rays.sum(ray => ray.range(landmark)) / F64(rays.size)
+    for range in [1.0, mean_range / 2.0] {
+      point = descend(rays, landmark + sight * range)
+      if misfit(rays, point) < least - same_misfit {
+        best = point
+        least = misfit(rays, point)
+      }
+    }
+  }
+
+  if beats_the_horizon(rays, least) { best } else { none }
+}
+
+// One place can't give a range. If the point is at a landmark, it takes two others.
 fn is_ahead_of_two_places(rays: [Ray], point: Point) -> Bool {
   first = rays.first_where(ray => ray.points_toward(point)) else return false
   rays.any(ray => ray.points_toward(point) and ray.origin != first.origin)
 }
 
-// Returns the fix from all of the rays, or none if they don't cross ahead of two places.
+// A bearing tells where a fix is across the line of sight, and nothing about its range. With the
+// ray's own normal here, two bearings from one landmark would seem to give the range too, and the
+// ellipse would be too small. No team counts as nearer than `nearest` metres.
+fn fix_at(rays: [Ray], position: Point, nearest: F64) -> Fix? {
+  var information = Symmetric {}
+  for ray in rays {
+    spread = ray.sigma * max(ray.range(position), nearest)
+    information.add_row(ray.toward(position).perpendicular() / spread)
+  }
+
+  Fix { position, covariance: try information.inverse() }
+}
+
+// Returns the fix from all of the rays, or none if the likeliest place isn't ahead of two places.
 pub fn locate(rays: [Ray]) -> Fix? {
   claim if rays.size < 2 { result is none }
 
   position = try likeliest_point(rays)
   if not is_ahead_of_two_places(rays, position) { return none }
 
-  var information = Symmetric {}
-  for ray in rays { information.add_row(ray.sensitivity(position)) }
-
-  Fix { position, covariance: try information.inverse() }
+  // Any nearer than a metre, a team would drown the others in rounding error.
+  fix_at(rays, position, 1.0)
 }
 
 pub fn Fix.ellipse(self) -> Ellipse {

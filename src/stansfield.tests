@@ -52,6 +52,18 @@ test "the fox can be at a landmark that has given a bearing" {
   expect fix_of(rays).position.length() < 0.01
 }
 
+test "the fix is the landmark if the others cross behind its team, however many it has given" {
+  var rays: List<Ray> = [ray(-2000.0, -50.0, 90.0, 5.0), ray(0.0, -3000.0, 0.0, 5.0)]
+  accuracy = each(0.1, 2.0)
+  for number in 0..each(1, 2, 40) { rays.push(ray(0.0, 0.0, F64(number % 5), accuracy)) }
+  expect fix_of(rays).position.length() < 0.01
+}
+
+test "bearings that fan out give no fix, though two of them point toward the third's landmark" {
+  rays = [ray(-500.0, 0.0, 355.0, 15.0), ray(500.0, 0.0, 5.0, 15.0), ray(0.0, 3000.0, 0.0, 15.0)]
+  expect locate(rays) is none
+}
+
 // Stansfield's sum, from the angles alone. A bearing is as far from a place behind its team as its
 // landmark is, which is the whole of the range.
 fn textbook_misfit(rays: [Ray], point: Point) -> F64 {
