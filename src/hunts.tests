@@ -2,7 +2,7 @@
 import random
 import vectors { vec2 }
 import ./angles { Accuracy }
-import ./stansfield { Point, Ray }
+import ./stansfield { Fix, Point, Ray }
 
 pub fn ray(east: F64, north: F64, degrees: F64, accuracy: F64) -> Ray {
   tenths = (degrees * 10.0).round().to_int() else panic("the bearing is finite")
@@ -12,6 +12,14 @@ pub fn ray(east: F64, north: F64, degrees: F64, accuracy: F64) -> Ray {
 
 pub fn degrees_to(from: Point, to: Point) -> F64 {
   (to.x - from.x).atan2(to.y - from.y).to_degrees()
+}
+
+// How many times its size the fix's ellipse would have to be to hold the place.
+pub fn ellipses_to(fix: Fix, place: Point) -> F64 {
+  ellipse = fix.ellipse()
+  axis = vec2(ellipse.heading.to_radians().sin(), ellipse.heading.to_radians().cos())
+  along = axis.dot(place - fix.position) / ellipse.semi_major
+  along.hypot(axis.cross(place - fix.position) / ellipse.semi_minor)
 }
 
 // Bearings on a fox at (0, 0), from 500 to 5,000 metres all round it, as accurate as they say.

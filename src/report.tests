@@ -1,4 +1,6 @@
+import vectors { vec2 }
 import ./calls
+import ./hunts { ellipses_to }
 import ./landmarks
 
 // These all look at (0, 0) on the bearings 0°, 90°, 225° and 180°.
@@ -27,6 +29,11 @@ fn example_log(lines: [Str]) -> Logbook {
 }
 
 fn fix_line(lines: [Str]) -> Text { status(example_log(lines)).lines()[0] }
+
+fn example_fix(lines: [Str]) -> Fix {
+  :solved(solution) = example_log(lines).solve() else panic("these bearings have a fix")
+  solution.fix
+}
 
 test "a fix comes with its ellipse" {
   expect status_after(["south 0 0.5", "west 90 1"]) == """
@@ -99,4 +106,20 @@ test "a bearing that points away from a distant fix is set aside, and doesn't dr
 test "a landmark that only one other place points toward is no fix" {
   expect fix_line(["tower 22.5 2", "north 312.5 3"])
     == "No fix: the bearings don't agree on a crossing ahead of two landmarks."
+}
+
+test "a fix at a landmark has an ellipse of some width" {
+  expect example_fix(["mast 207 2", "tower 351 5", "church 117 3"]).ellipse().semi_minor >= 10.0
+}
+
+test "a metre from a landmark, the ellipse allows for a fox further up the bearing" {
+  lines = ["north 358 10", "church 25 2", "mill 276 3"]
+  expect fix_line(lines) == "Fix: 430100 E, 5622301 N, from 3 of 3 bearings"
+  expect ellipses_to(example_fix(lines), vec2(430_110.0, 5_622_400.0)) <= 3.0
+}
+
+test "at a landmark, the ellipse allows for a fox further up the bearing" {
+  lines = ["mast 253 2", "church 27 5", "mill 262 15", "south 331 3", "north 283 5"]
+  expect fix_line(lines) == "Fix: 430100 E, 5622300 N, from 5 of 5 bearings"
+  expect ellipses_to(example_fix(lines), vec2(429_900.0, 5_622_330.0)) <= 3.0
 }
