@@ -1,6 +1,6 @@
 import vectors { vec2 }
 import ./angles
-import ./hunts { degrees_to, honest_rays, ray, repeated_rays }
+import ./hunts { degrees_to, ellipses_to, example_rays, honest_rays, ray, repeated_rays }
 
 fn solution_of(rays: [Ray]) -> Solution {
   :solved(solution) = solve(rays) else panic("these rays have a fix")
@@ -117,6 +117,25 @@ test "honest bearings are seldom set aside" {
   }
 
   expect set_aside <= 16  // By chance, 16 in 6,000 are over three sigmas from the fox itself.
+}
+
+test "with the fix behind a team or near its landmark, the ellipse holds the fox as it should" {
+  var rng = random.new(5), sizes = List<F64>()
+  for _ in 0..10_000 {
+    rays = example_rays(edit rng)
+    :solved(solution) = solve(rays) else continue
+    fix = solution.fix
+    is_near = members(rays, solution.used).any(each_ray => {
+      fix.is_behind(each_ray)
+        or (fix.position - each_ray.origin).length() < fix.ellipse().semi_major
+    })
+
+    if is_near { sizes.push(ellipses_to(fix, vec2(0.0, 0.0))) }
+  }
+
+  expect sizes.size >= 300
+  expect 100 * sizes.count(size => size <= 3.0) / sizes.size >= 90
+  expect (100 * sizes.count(size => size <= 1.0)).ceil_div(sizes.size) <= 60
 }
 
 test "wild bearings seldom send the teams astray, in a short log or a long one" {

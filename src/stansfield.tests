@@ -1,5 +1,5 @@
 import random
-import ./hunts { degrees_to, example_rays, honest_rays, ray, repeated_rays }
+import ./hunts { degrees_to, ellipses_to, example_rays, honest_rays, ray, repeated_rays }
 
 fn fix_of(rays: [Ray]) -> Fix { locate(rays) else panic("these rays cross") }
 
@@ -140,18 +140,46 @@ test "with rough bearings from a few landmarks, the search seldom ends in a wors
 test "the ellipse holds the fox as often as it should" {
   var rng = random.new(1), within_one = 0, within_three = 0
   for _ in 0..4000 {
-    fix = fix_of(honest_rays(edit rng, 6))
-    ellipse = fix.ellipse()
-    axis = vec2(ellipse.heading.to_radians().sin(), ellipse.heading.to_radians().cos())
-    along = axis.dot(fix.position) / ellipse.semi_major
-    across = axis.cross(fix.position) / ellipse.semi_minor
-    if along.hypot(across) <= 1.0 { within_one += 1 }
-    if along.hypot(across) <= 3.0 { within_three += 1 }
+    size = ellipses_to(fix_of(honest_rays(edit rng, 6)), Point.zero())
+    if size <= 1.0 { within_one += 1 }
+    if size <= 3.0 { within_three += 1 }
   }
 
   // In theory these are 39.3% and 98.9%. The margins are three times the sampling error.
   expect 1480 <= within_one <= 1670
   expect 3935 <= within_three <= 3976
+}
+
+// The ellipse from the teams' ranges to the point, just as they are.
+fn textbook_ellipse(rays: [Ray], point: Point) -> Ellipse {
+  var information = Symmetric {}
+  for each_ray in rays {
+    sight = point - each_ray.origin
+    information.add_row(sight.perpendicular() / (each_ray.sigma * sight.length_squared()))
+  }
+
+  Fix { position: point, covariance: information.inverse() else panic("they cross") }.ellipse()
+}
+
+test "over three long half-axes ahead of every team, the ellipse is the textbook's" {
+  var rng = random.new(2), compared = 0
+  for _ in 0..2000 {
+    rays = example_rays(edit rng)
+    fix = locate(rays) else continue
+    if rays.any(each_ray => fix.is_behind(each_ray) or each_ray.range(fix.position) < 1.0) {
+      continue
+    }
+
+    expected = textbook_ellipse(rays, fix.position)
+    if rays.any(each_ray => each_ray.range(fix.position) <= 3.0 * expected.semi_major) { continue }
+
+    expect fix.ellipse().semi_major.is_near(expected.semi_major, 1e-6)
+    expect fix.ellipse().semi_minor.is_near(expected.semi_minor, 1e-6)
+    expect fix.ellipse().heading.is_near(expected.heading, 1e-6)
+    compared += 1
+  }
+
+  expect compared >= 1500
 }
 
 // Its ellipse reaches 200 metres east and west, and 100 north and south.
