@@ -17,7 +17,7 @@ None.
 4. A bearing that's set aside has no part in the fix.
 5. I never get a fix from fewer than two bearings.
 6. The fix is the likeliest place for the transmitter, and its ellipse is an honest measure of how
-   far off it may be.
+   far off it may be, near a landmark too.
 7. A line that's refused leaves the log as it was.
 8. Every bearing is judged afresh after each entry, so one that was set aside can come back.
 9. A bearing *wavers* if it passes while it's out, and misses once it's in. If three or more others

@@ -41,9 +41,31 @@ deviation in degrees.
 - Tab completes a name, Up and Ctrl-R recall earlier lines, `undo` takes back the last bearing, and
   Ctrl-D ends. Nothing is saved.
 - If the accuracies are honest, the transmitter is inside the ellipse about 39% of the time, and
-  inside one three times as wide 99% of the time.
+  inside one three times as wide 99% of the time. Near a landmark, the figures are as below.
 - Lines can also be piped in. The exit code is then 1 if any line was refused. It's 2 if the
   landmarks or the input can't be read.
+
+## Near a landmark
+
+A line doesn't run behind its team, so a bearing is as far from a place back there as its landmark
+is, and doesn't narrow the ellipse of a fix there. The likeliest place may then be the landmark
+itself, which is printed like any other fix.
+
+The fox may be further from a team than the fix is. So the ellipse is worked out twice. The first
+time takes each team's range to the fix, or a metre if that's more. **The second time, no team
+counts as nearer than two long half-axes of the first ellipse.** That's the one that's printed, and
+that bearings are judged against. If every team is further off than that, the two are the same.
+
+These figures are from 100,000 simulated hunts, with the fox anywhere among the example landmarks,
+and one honest bearing of ±2° to ±15° from each of three to six teams.
+
+| Hunts with a fix | Number | The ellipse held the fox | Three times it did |
+|-|-:|-:|-:|
+| behind a team, or within one long half-axis of its landmark | 4,885 | 53% | 97% |
+| anywhere | 99,990 | 41% | 98% |
+
+If the fox is always hidden within 500 m of a team, the ellipse errs on the large side, and holds
+it in about 8 in 10 of the hunts whose fix is that near.
 
 ## What's proved
 

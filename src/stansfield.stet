@@ -25,6 +25,10 @@ const least_range = 0.01
 // way two bearings from one landmark disagree at it just as much as they do beside it.
 const hair = 0.001
 
+// The fox may be further from a team than the fix is. So for the ellipse, no team counts as nearer
+// than this many long half-axes. It was chosen in simulated hunts, as README.md describes.
+const least_half_axes = 2.0
+
 // The search ends when its next step would be under this many of the fix's standard deviations.
 const tolerance = 1e-6
 const max_steps = 100
@@ -220,6 +224,7 @@ fn is_ahead_of_two_places(rays: [Ray], point: Point) -> Bool {
 fn fix_at(rays: [Ray], position: Point, nearest: F64) -> Fix? {
   var information = Symmetric {}
   for ray in rays {
+    if ray.direction.dot(position - ray.origin) <= 0.0 { continue }  // Its line stops short.
     spread = ray.sigma * max(ray.range(position), nearest)
     information.add_row(ray.toward(position).perpendicular() / spread)
   }
@@ -235,7 +240,8 @@ pub fn locate(rays: [Ray]) -> Fix? {
   if not is_ahead_of_two_places(rays, position) { return none }
 
   // Any nearer than a metre, a team would drown the others in rounding error.
-  fix_at(rays, position, 1.0)
+  draft = try fix_at(rays, position, 1.0)
+  fix_at(rays, position, least_half_axes * draft.ellipse().semi_major)
 }
 
 pub fn Fix.ellipse(self) -> Ellipse {

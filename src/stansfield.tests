@@ -47,6 +47,21 @@ test "two bearings from one landmark tell nothing about the range from it" {
   expect fix.ellipse().semi_major.is_near(174.533, 0.001)  // 2,000 metres times 5°
 }
 
+test "a team at the fix counts as two long half-axes away" {
+  ellipse = fix_of([
+    ray(0.0, 0.0, 0.0, 10.0),
+    ray(-2000.0, -1.0, 90.0, 5.0),
+    ray(2000.0, -1.0, 270.0, 5.0),
+  ]).ellipse()
+  expect ellipse.semi_major.is_near(123.413, 0.001)  // 2,000 metres times 5°, over the root of 2
+  expect ellipse.semi_minor.is_near(43.079, 0.001)   // twice that, times 10°
+}
+
+test "a rough bearing that points away from the fix doesn't narrow its ellipse" {
+  rays = [ray(0.0, -3000.0, 0.0, 2.0), ray(-3000.0, 0.0, 90.0, 3.0), ray(0.0, 900.0, 0.0, 40.0)]
+  expect fix_of(rays).ellipse().semi_minor.is_near(104.720, 0.001)  // 3,000 metres times 2°
+}
+
 test "the fox can be at a landmark that has given a bearing" {
   rays = [ray(0.0, -900.0, 0.0, 2.0), ray(-900.0, 0.0, 90.0, 2.0), ray(0.0, 0.0, 123.0, 2.0)]
   expect fix_of(rays).position.length() < 0.01
