@@ -123,3 +123,11 @@ test "at a landmark, the ellipse allows for a fox further up the bearing" {
   expect fix_line(lines) == "Fix: 430100 E, 5622300 N, from 5 of 5 bearings"
   expect ellipses_to(example_fix(lines), vec2(429_900.0, 5_622_330.0)) <= 3.0
 }
+
+test "far from every team, the starts at landmarks don't overturn bearings that agree" {
+  lines = [
+    "church 64.5 15", "tower 6.7 12", "north 75.9 4", "mast 244.7 3",
+    "tower 334.2 11", "north 77.5 4", "north 70.7 7", "north 73.7 14",
+  ]
+  expect fix_line(lines) == "Fix: 431719 E, 5622630 N, from 8 of 8 bearings"
+}

@@ -134,11 +134,13 @@ fn candidates(rays: [Ray]) -> List<Solution> {
   }
 
   // No pair need cross near a fix that's at a landmark, so start from those that agree on one too.
+  // Where that leads away from the landmarks, the choice is left to the pairs.
   landmarks = min(rays.size, max_landmarks)
   for number in 0..landmarks {
     landmark = rays[number * rays.size / landmarks].origin
     agreeing = rays.map(ray => ray.origin == landmark or ray.misfit(landmark) <= max_cost)
-    if settle(rays, agreeing, edit tried) is some(solution) { found.push(solution) }
+    solution = settle(rays, agreeing, edit tried) else continue
+    if rays.any(ray => solution.fix.is_near(ray)) { found.push(solution) }
   }
 
   found

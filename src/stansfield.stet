@@ -261,6 +261,9 @@ fn Fix.clearance(self, ray: Ray, direction: Point) -> F64 {
 
 pub fn Fix.is_behind(self, ray: Ray) -> Bool { ray.direction.dot(@position - ray.origin) < 0.0 }
 
+// Whether the ray's landmark is within one long half-axis of the fix.
+pub fn Fix.is_near(self, ray: Ray) -> Bool { ray.range(@position) < @ellipse().semi_major }
+
 // How far the ray passes outside the ellipse, in its own standard deviations, or 0 if it touches.
 pub fn Fix.miss(self, ray: Ray) -> F64 {
   var gap = @clearance(ray, ray.normal())
