@@ -2,7 +2,9 @@
 
 ## Open questions about the spec
 
-None.
+- **What if bearings meet well ahead of every team, but somewhere at or near a landmark is
+  likelier?** Then "the likeliest place" and "the same fix as before, far from the teams" can't
+  both hold. We give the likeliest, by rule 6. That happens in about one simulated hunt in 20,000.
 
 ## Rules that must always hold
 

@@ -65,7 +65,7 @@ and one honest bearing of ±2° to ±15° from each of three to six teams.
 | anywhere | 99,990 | 41% | 98% |
 
 If the fox is always hidden within 500 m of a team, the ellipse errs on the large side, and holds
-it in about 8 in 10 of the hunts whose fix is that near.
+it in about 8 in 10 of the hunts that would be in the first row.
 
 ## What's proved
 
@@ -84,6 +84,6 @@ These are checked on every entry, and it's proved that no fix is found without t
 
 The geometry is tested against hand-worked cases, brute-force searches and thousands of simulated
 hunts. That covers the fix, its ellipse, the size of a miss, the choice of which bearings to trust,
-and that a fix is found at all. The search for the fix is local: with very rough bearings (±15°)
-from three landmarks, it ends somewhere less likely than the true place in about one hunt in 2,000.
-The printed text and the prompt are tested by running the program.
+and that a fix is found at all. The search for the fix tries several starts, but can still miss the
+likeliest place: with the fox within 500 m of a team, it did in 2 of 20,000 simulated hunts. The
+printed text and the prompt are tested by running the program.
