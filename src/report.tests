@@ -103,6 +103,14 @@ test "a bearing that points away from a distant fix is set aside, and doesn't dr
     """
 }
 
+test "a bearing that points away from a long ellipse beside its team is set aside" {
+  expect status(example_log(["south 10 2", "mast 187 3", "tower 273 3"])) == """
+    Fix: 433316 E, 5619462 N, from 2 of 3 bearings
+    Ellipse (1σ): ±10287 m along 9°/189°, ±249 m across
+    Set aside: #3 Water Tower 273.0° ±3.0° points away from the fix, and misses the ellipse by 13.6σ (limit 3σ)
+    """
+}
+
 test "a landmark that only one other place points toward is no fix" {
   expect fix_line(["tower 22.5 2", "north 312.5 3"])
     == "No fix: the bearings don't agree on a crossing ahead of two landmarks."

@@ -36,6 +36,9 @@ const max_halvings = 30
 const max_crossings = 16
 const max_guesses = 4
 
+// A place is on an ellipse's edge if it's outside by less than this share of the ellipse's size.
+const on_the_edge = 1e-9
+
 // Misfits that are closer than this differ only by rounding.
 const same_misfit = 1e-9
 
@@ -253,10 +256,26 @@ pub fn Fix.ellipse(self) -> Ellipse {
   }
 }
 
-// How far the ray passes outside the ellipse when measured along the unit vector `direction`.
-fn Fix.clearance(self, ray: Ray, direction: Point) -> F64 {
-  reach = direction.dot(@covariance.times(direction)).sqrt()
-  direction.dot(@position - ray.origin).abs() - reach
+// The metres from the point to the ellipse, or 0 if it's inside.
+//
+// Along each half-axis a, the nearest place on the edge has the point's own coordinate times
+// a² / (a² + t), for one t. Newton's method climbs to that t from 0, and never passes it.
+fn Fix.distance_to(self, point: Point) -> F64 {
+  (larger, smaller) = @covariance.eigenvalues()
+  angle = @covariance.major_direction()
+  axis = vec2(angle.sin(), angle.cos())
+  offset = vec2(axis.dot(point - @position), axis.cross(point - @position))
+  var divisors = vec2(larger, smaller), t = 0.0
+  stretched = offset.times(divisors.map(square => square.sqrt()))
+  for _ in 0..max_steps {
+    place = stretched.over(divisors)  // This is in half-axes, so on the edge its length is 1.
+    excess = place.length() - 1.0
+    if excess < on_the_edge { break }
+    t += excess * place.length_squared() / place.dot(place.over(divisors))
+    divisors = vec2(larger + t, smaller + t)
+  }
+
+  t * offset.over(divisors).length()
 }
 
 pub fn Fix.is_behind(self, ray: Ray) -> Bool { ray.direction.dot(@position - ray.origin) < 0.0 }
@@ -266,11 +285,18 @@ pub fn Fix.is_near(self, ray: Ray) -> Bool { ray.range(@position) < @ellipse().s
 
 // How far the ray passes outside the ellipse, in its own standard deviations, or 0 if it touches.
 pub fn Fix.miss(self, ray: Ray) -> F64 {
-  var gap = @clearance(ray, ray.normal())
-  if @is_behind(ray) {
-    // The ray starts at its landmark, so that may be as close as it comes.
-    gap = max(gap, @clearance(ray, ray.toward(@position)))
+  normal = ray.normal()
+  aside = normal.dot(ray.origin - @position)
+  reach = normal.dot(@covariance.times(normal)).sqrt()
+
+  // This is the ellipse's nearest place to the whole line, or the middle of the line's way through.
+  // If that's behind the team, the ray comes no closer than its landmark.
+  nearest = @position + @covariance.times(normal) * (aside / (reach * max(reach, aside.abs())))
+  gap = if ray.direction.dot(nearest - ray.origin) < 0.0 {
+    @distance_to(ray.origin)
+  } else {
+    max(aside.abs() - reach, 0.0)
   }
 
-  max(gap, 0.0) / ray.spread(@position)
+  gap / ray.spread(@position)
 }

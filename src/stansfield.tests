@@ -212,20 +212,66 @@ test "a bearing that points away misses, unless it starts inside the ellipse" {
   expect wide.miss(ray(0.0, each(-50.0, 0.0), 180.0, 2.0)) == 0.0
 }
 
+// Points all round the fix's ellipse, evenly spaced but for its stretch.
+fn edge_of(fix: Fix, count: Size) -> List<Point> {
+  ellipse = fix.ellipse()
+  axis = vec2(ellipse.heading.to_radians().sin(), ellipse.heading.to_radians().cos())
+  List.filled_by(count, index => {
+    angle = (360.0 * F64(index) / F64(count)).to_radians()
+    fix.position
+      + axis * (ellipse.semi_major * angle.cos())
+      + axis.perpendicular() * (ellipse.semi_minor * angle.sin())
+  })
+}
+
+// The metres from the line to the nearest of the places. The line starts at its landmark.
+fn least_gap(line: Ray, places: [Point]) -> F64 {
+  var gap = F64.infinity()
+  for place in places {
+    nearest = line.origin + line.direction * max(line.direction.dot(place - line.origin), 0.0)
+    gap = min(gap, (place - nearest).length())
+  }
+
+  gap
+}
+
 test "a miss is the gap to the nearest point on a tilted ellipse" (bearing: Bearing) {
   fix = fix_of([ray(-900.0, -900.0, 45.0, 1.0), ray(0.0, -2000.0, 0.0, 3.0)])
   line = Ray(vec2(700.0, 400.0), bearing, 20)
-  if fix.is_behind(line) { return }
+  gap = least_gap(line, edge_of(fix, 3600))
+  expect fix.miss(line).is_near(gap / (line.origin.length() * line.sigma), 0.01)
+}
 
-  ellipse = fix.ellipse()
-  axis = vec2(ellipse.heading.to_radians().sin(), ellipse.heading.to_radians().cos())
-  var gap = F64.infinity()
-  for tenths in 0..3600 {
-    angle = angles.to_radians(tenths)
-    edge = axis * (ellipse.semi_major * angle.cos())
-      + axis.perpendicular() * (ellipse.semi_minor * angle.sin())
-    gap = min(gap, line.direction.cross(edge - line.origin).abs())
+test "so it is all round the compass, from inside an ellipse, beside it and far from it" {
+  // Two bearings that cross at this angle give an ellipse that's from round to needle-thin.
+  crossing = each(90.0, 30.0, 4.0, 0.2)
+  fix = fix_of([25.0, 25.0 + crossing].map(degrees => {
+    ray(-2000.0 * degrees.to_radians().sin(), -2000.0 * degrees.to_radians().cos(), degrees, 0.5)
+  }))
+
+  edge = edge_of(fix, 3600)
+  semi_major = fix.ellipse().semi_major
+  var rng = random.new(1)
+  for degrees in 0..360 {
+    side = (360.0 * rng.float()).to_radians()
+    range = semi_major * [0.02, 0.3, 0.9, 1.1, 3.0, 100.0][degrees % 6]
+    line = Ray(fix.position + vec2(side.sin(), side.cos()) * range, degrees * 10, 20)
+    metres = fix.miss(line) * range * line.sigma
+
+    // No point on the edge is further than a twentieth of a degree from one that was tried.
+    expect metres.is_near(least_gap(line, edge), semi_major * 0.05.to_radians())
+  }
+}
+
+test "a bearing misses if only the line behind its team crosses the ellipse" {
+  // This ellipse runs north-east, about 1,000 metres each way and 10 across.
+  thin = Fix {
+    position: vec2(0.0, 0.0),
+    covariance: Symmetric { xx: 500_050.0, xy: 499_950.0, yy: 500_050.0 },
   }
 
-  expect fix.miss(line).is_near(gap / (line.origin.length() * line.sigma), 0.01)
+  // The landmark is 70.7 metres from the long axis, where the ellipse is 7.7 metres wide each way.
+  // The fix is ahead of the first bearing, and behind the second.
+  line = ray(-400.0, -500.0, each(90.0, 180.0), 1.0)
+  expect thin.miss(line).is_near(63.0 / 11.176, 0.01)
 }
