@@ -75,6 +75,18 @@ test "a bearing that passes while it's out, and misses once it's in, stays out" 
     == "Set aside: #3 North Car Park 147.0° ±5.0° wavers: it passes this ellipse, but goes over the limit as the fix is reworked"
 }
 
+test "one bearing that wavers doesn't keep out another that would pass once it's in" {
+  book = example_log([
+    "south 323 10", "north 181 5", "church 164 5", "south 52 15",
+    "tower 280 15", "church 280 3", "church 291 15",
+  ])
+  expect status(book) == """
+    Fix: 428700 E, 5619600 N, from 6 of 7 bearings
+    Ellipse (1σ): ±2115 m along 102°/282°, ±181 m across
+    Set aside: #2 North Car Park 181.0° ±5.0° wavers: it passes this ellipse, but goes over the limit as the fix is reworked
+    """
+}
+
 test "a sharp bearing from just past the others' crossing moves the fix to its landmark" {
   rows = "A,200,-1000\nB,500,-1000\nC,-100,-400\nD,-300,600"
   var book = Logbook(landmarks.parse("name,east,north\n{rows}"))

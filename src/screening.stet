@@ -13,6 +13,9 @@ import ./stansfield { Fix, Ray }
 pub const max_miss = 3.0
 const max_cost = max_miss * max_miss
 
+// It takes this many bearings to overrule a waverer, since two always agree with each other.
+const least_to_overrule = 3
+
 // Every pair of bearings is tried as a start while there are at most this many pairs.
 const max_pairs = 500
 
@@ -36,14 +39,25 @@ pub spec fn used_rays(rays: [Ray], used: [Bool]) -> [Ray] {
   range_list(0, min(rays.size, used.size)).filter(index => used[index]).map(index => rays[index])
 }
 
+// The bearing would miss the ellipse if it were used along with the others.
+pub spec fn misses_once_in(rays: [Ray], used: [Bool], index: Int) -> Bool {
+  0 <= index < min(rays.size, used.size)
+    and stansfield.locate(used_rays(rays, used.with_item_at(index, true))) is some(fix)
+    and not passes(fix, rays[index])
+}
+
 pub spec fn follows_the_rules(solution: Solution, rays: [Ray]) -> Bool {
   solution.used.size == rays.size
     // A bearing that misses this fix's ellipse by over three sigmas is set aside.
     and (every index in 0..rays.size {
       if solution.used[index] { passes(solution.fix, rays[index]) }
     })
-    // No other is, unless some waver.
-    and (solution.has_waverers or solution.used == rays.map(ray => passes(solution.fix, ray)))
+    // No other is, unless that very bearing wavers, and three or more others agree.
+    and (every index in 0..rays.size {
+      if not solution.used[index] and passes(solution.fix, rays[index]) {
+        misses_once_in(rays, solution.used, index) and solution.used.count_of(true) >= 3
+      }
+    })
     // The fix is what the rest give by themselves, and there are at least two of them.
     and identical(stansfield.locate(used_rays(rays, solution.used)), some(solution.fix))
     and used_rays(rays, solution.used).size >= 2
@@ -63,18 +77,47 @@ fn members(rays: [Ray], group: [Bool]) -> List<Ray> {
 
 fn kept_by(fix: Fix, rays: [Ray]) -> Group { rays.map(ray => not (fix.miss(ray) > max_miss)) }
 
-// Fits and judges in turn, but lets no bearing back in, and so always ends. It takes three bearings
-// to overrule a waverer, since two always agree with each other.
+fn would_miss(rays: [Ray], used: Group, index: Size) -> Bool {
+  require index < used.size, used.size == rays.size
+  claim result == misses_once_in(rays, used, index)
+
+  var group = copy used
+  group[index] = true
+  stansfield.locate(members(rays, group)) is some(fix) and fix.miss(rays[index]) > max_miss
+}
+
+// The first bearing that's out of the group for no reason: it passes, and it doesn't waver.
+fn first_wronged(rays: [Ray], used: Group, kept: Group) -> Size? {
+  require used.size == rays.size, kept.size == rays.size
+  claim if result is none {
+    every index in 0..rays.size {
+      if kept[index] and not used[index] { misses_once_in(rays, used, index) }
+    }
+  }
+
+  for index in 0..rays.size {
+    if kept[index] and not used[index] and not would_miss(rays, used, index) { return index }
+  }
+
+  none
+}
+
+// Fits and judges in turn, but lets bearings back in one at a time, and never one that wavers.
 fn shed_waverers(rays: [Ray], take start: Group) -> Solution? {
   claim if result is some(solution) { follows_the_rules(solution, rays) }
 
-  var used = start
-  while used.count(is_used => is_used) >= 3 {
+  var used = start, seen = Set<Group>()
+  while used.count(is_used => is_used) >= least_to_overrule and seen.add(used) {
     fix = try stansfield.locate(members(rays, used))
     kept = kept_by(fix, rays)
     staying = List.filled_by(rays.size, index => used[index] and kept[index])
-    if staying == used { return Solution { fix, used, has_waverers: kept != used } }
-    used = staying
+    if staying != used {
+      used = staying
+    } else if first_wronged(rays, used, kept) is some(index) {
+      used[index] = true
+    } else {
+      return Solution { fix, used, has_waverers: kept != used }
+    }
   }
 
   none
