@@ -63,6 +63,24 @@ pub spec fn follows_the_rules(solution: Solution, rays: [Ray]) -> Bool {
     and used_rays(rays, solution.used).size >= 2
 }
 
+// The group gives a fix, whose ellipse keeps all of the group and none of the rest.
+pub spec fn is_settled(rays: [Ray], used: [Bool]) -> Bool {
+  stansfield.locate(used_rays(rays, used)) is some(fix)
+    and used == rays.map(ray => passes(fix, ray))
+}
+
+pub spec fn just_two(count: Int, first: Int, second: Int) -> [Bool] {
+  range_list(0, count).map(index => index == first or index == second)
+}
+
+// All of the bearings agree, or in a log of up to 32, two agree and the rest miss their ellipse.
+pub spec fn has_plain_fix(rays: [Ray]) -> Bool {
+  is_settled(rays, rays.map(_ => true))
+    or rays.size <= 32 and any second in 0..rays.size {
+      any first in 0..second { is_settled(rays, just_two(rays.size, first, second)) }
+    }
+}
+
 fn members(rays: [Ray], group: [Bool]) -> List<Ray> {
   require group.size == rays.size
   claim identical(result, used_rays(rays, group))
@@ -123,13 +141,25 @@ fn shed_waverers(rays: [Ray], take start: Group) -> Solution? {
   none
 }
 
+spec fn none_settled(rays: [Ray], groups: Set<Group>) -> Bool {
+  every group in groups { not is_settled(rays, group) }
+}
+
 // Fits and judges in turn, until nothing changes or the groups go round in a circle. It gives up at
 // a group that an earlier call has tried, since where that leads is already known.
 fn settle(rays: [Ray], take start: Group, edit tried: Set<Group>) -> Solution? {
   claim if result is some(solution) { follows_the_rules(solution, rays) }
 
+  // It never passes over a settled group.
+  claim if result is none and none_settled(rays, old tried) {
+    tried.has(old start) and none_settled(rays, tried)
+  }
+
   var used = start, path = List<Group>()
   while tried.add(used) {
+    invariant used == old start or tried.has(old start)
+    invariant if none_settled(rays, old tried) { none_settled(rays, tried) }
+
     fix = try stansfield.locate(members(rays, used))
     kept = kept_by(fix, rays)
     if kept == used { return Solution { fix, used } }
@@ -141,6 +171,12 @@ fn settle(rays: [Ray], take start: Group, edit tried: Set<Group>) -> Solution? {
 }
 
 fn starting_pairs(count: Size) -> List<(Size, Size)> {
+  claim if count <= 32 {
+    every second in 0..count {
+      every first in 0..second { result.has((first, second)) }
+    }
+  }
+
   var pairs = List<(Size, Size)>()
   if count * (count - 1) / 2 <= max_pairs {
     for second in 0..count {
@@ -167,19 +203,33 @@ fn Solution.cost(self, rays: [Ray]) -> F64 {
 
 fn candidates(rays: [Ray]) -> List<Solution> {
   claim every solution in result { follows_the_rules(solution, rays) }
+  claim if has_plain_fix(rays) { not result.is_empty() }
 
   var tried = Set<Group>(), found = List<Solution>()
   if settle(rays, List.filled(rays.size, true), edit tried) is some(all) { found.push(all) }
 
-  for (first, second) in starting_pairs(rays.size) {
+  prove List.filled(rays.size, true) == rays.map(_ => true)
+  pairs = starting_pairs(rays.size)
+  for done, (first, second) in pairs {
+    invariant if found.is_empty() { none_settled(rays, tried) }
+    invariant if found.is_empty() { not is_settled(rays, rays.map(_ => true)) }
+    invariant if found.is_empty() {
+      every (one, other) in pairs[..done] { not is_settled(rays, just_two(rays.size, one, other)) }
+    }
+
     pair = List.filled_by(rays.size, index => index == first or index == second)
+    prove pair == just_two(rays.size, first, second)
     if settle(rays, pair, edit tried) is some(solution) { found.push(solution) }
   }
+
+  prove if has_plain_fix(rays) { not found.is_empty() }
 
   // No pair need cross near a fix that's at a landmark, so start from those that agree on one too.
   // Where that leads away from the landmarks, the choice is left to the pairs.
   landmarks = min(rays.size, max_landmarks)
   for number in 0..landmarks {
+    invariant if has_plain_fix(rays) { not found.is_empty() }
+
     landmark = rays[number * rays.size / landmarks].origin
     agreeing = rays.map(ray => ray.origin == landmark or ray.misfit(landmark) <= max_cost)
     solution = settle(rays, agreeing, edit tried) else continue
@@ -194,6 +244,7 @@ fn candidates(rays: [Ray]) -> List<Solution> {
 pub fn solve(rays: [Ray]) -> Outcome {
   claim (result is :too_few) == (rays.size < 2)
   claim if result is :solved(solution) { follows_the_rules(solution, rays) }
+  claim if has_plain_fix(rays) { result is :solved(_) }
 
   if rays.size < 2 { return :too_few }
 
