@@ -128,6 +128,15 @@ test "a landmark that only one other place points toward is no fix" {
     == "No fix: the bearings don't agree on a crossing ahead of two landmarks."
 }
 
+test "three bearings that agree give a fix, though no start of the search leads to them" {
+  expect fix_line(["mill 233 3", "tower 156 10", "north 200 10", "mast 219 3"])
+    == "Fix: 428219 E, 5616637 N, from 3 of 4 bearings"
+
+  // Here the fourth wavers.
+  expect fix_line(["south 22 10", "mill 320 3", "mast 9 3", "church 130 15"])
+    == "Fix: 433800 E, 5623400 N, from 3 of 4 bearings"
+}
+
 test "a fix at a landmark has an ellipse of some width" {
   expect example_fix(["mast 207 2", "tower 351 5", "church 117 3"]).ellipse().semi_minor >= 10.0
 }

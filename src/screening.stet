@@ -22,6 +22,9 @@ const max_pairs = 500
 // So is each bearing's landmark, while there are at most this many bearings.
 const max_landmarks = 32
 
+// If no start leads to a fix, every group is tried, while there are at most this many bearings.
+const max_short_log = 8
+
 // Groups whose costs differ by no more than this are about as likely: the odds are under 3 to 1.
 const close_call = 2.0
 
@@ -55,7 +58,7 @@ pub spec fn follows_the_rules(solution: Solution, rays: [Ray]) -> Bool {
     // No other is, unless that very bearing wavers, and three or more others agree.
     and (every index in 0..rays.size {
       if not solution.used[index] and passes(solution.fix, rays[index]) {
-        misses_once_in(rays, solution.used, index) and solution.used.count_of(true) >= 3
+        misses_once_in(rays, solution.used, index) and solution.used.count(is_used => is_used) >= 3
       }
     })
     // The fix is what the rest give by themselves, and there are at least two of them.
@@ -107,7 +110,9 @@ fn would_miss(rays: [Ray], used: Group, index: Size) -> Bool {
 // The first bearing that's out of the group for no reason: it passes, and it doesn't waver.
 fn first_wronged(rays: [Ray], used: Group, kept: Group) -> Size? {
   require used.size == rays.size, kept.size == rays.size
-  claim if result is none {
+  claim if result is some(index) {
+    index < rays.size and kept[index] and not used[index] and not misses_once_in(rays, used, index)
+  } else {
     every index in 0..rays.size {
       if kept[index] and not used[index] { misses_once_in(rays, used, index) }
     }
@@ -239,6 +244,58 @@ fn candidates(rays: [Ray]) -> List<Solution> {
   found
 }
 
+fn every_group(size: Size) -> List<Group> {
+  claim every group in result { group.size == size }
+  claim every group: Group {
+    if group.size == size { result.has(group) }
+  }
+
+  if size == 0 { return [[]] }
+  shorter = every_group(size - 1)
+  groups = shorter.map(group => group + [true]) + shorter.map(group => group + [false])
+  prove every group: Group {
+    if group.size == size { groups.has(group) }
+  } by {
+    spec start = group[..size - 1]
+    prove shorter.has(start)
+    prove group == start + [group[size - 1]]
+  }
+
+  groups
+}
+
+// The solution that uses just this group, if the rules allow one.
+fn solution_with(rays: [Ray], used: Group) -> Solution? {
+  require used.size == rays.size
+  claim if result is some(solution) {
+    follows_the_rules(solution, rays)
+  } else {
+    every solution: Solution {
+      if solution.used == used { not follows_the_rules(solution, rays) }
+    }
+  }
+
+  fix = try stansfield.locate(members(rays, used))
+  kept = kept_by(fix, rays)
+  if kept == used { return Solution { fix, used } }
+  if used.count(is_used => is_used) < least_to_overrule { return none }
+  for index in 0..rays.size {
+    if used[index] and not kept[index] { return none }
+  }
+
+  if first_wronged(rays, used, kept) is not none { return none }
+  Solution { fix, used, has_waverers: true }
+}
+
+fn every_solution(rays: [Ray]) -> List<Solution> {
+  claim every solution in result { follows_the_rules(solution, rays) }
+  claim if result.is_empty() {
+    every solution: Solution { not follows_the_rules(solution, rays) }
+  }
+
+  every_group(rays.size).filter_map(group => solution_with(rays, group))
+}
+
 // Of the groups that are about as likely as the best, a settled one wins, and then the one with the
 // earliest bearings, so that a new bearing has to outweigh the old ones to displace them.
 pub fn solve(rays: [Ray]) -> Outcome {
@@ -246,9 +303,15 @@ pub fn solve(rays: [Ray]) -> Outcome {
   claim if result is :solved(solution) { follows_the_rules(solution, rays) }
   claim if has_plain_fix(rays) { result is :solved(_) }
 
+  // A short log is refused only if no choice of its bearings follows the rules.
+  claim if rays.size <= 8 and result is not :solved(_) {
+    every solution: Solution { not follows_the_rules(solution, rays) }
+  }
+
   if rays.size < 2 { return :too_few }
 
-  found = candidates(rays)
+  var found = candidates(rays)
+  if found.is_empty() and rays.size <= max_short_log { found = every_solution(rays) }
   least = found.map(solution => solution.cost(rays)).min() else return :no_crossing
   contenders = found.filter(solution => solution.cost(rays) <= least + close_call)
   earliest = contenders.max_by(solution => (not solution.has_waverers, solution.used))

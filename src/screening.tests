@@ -110,6 +110,18 @@ test "in small hunts the search does as well as trying every group" {
   }
 }
 
+test "with wild bearings among the teams, a log is refused only if no group is settled" {
+  var rng = random.new(6), refused = 0
+  for _ in 0..3000 {
+    rays = with_wild(edit rng, example_rays(edit rng), 3)
+    if solve(rays) is :solved(_) { continue }
+    refused += 1
+    expect least_cost(rays) is none
+  }
+
+  expect refused >= 300
+}
+
 test "honest bearings are seldom set aside" {
   var rng = random.new(2), set_aside = 0
   for _ in 0..1000 {
