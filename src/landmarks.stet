@@ -50,28 +50,81 @@ pub fn matches(landmarks: [Landmark], fragment: Str) -> List<Size> {
   fuzzy.query(text_search.fold(tidy_spaces(fragment))).best_match_indexes(names, names.size)
 }
 
-fn has_every_word(name: Str, fragment: Str) -> Bool {
-  folded = text_search.fold(name)
-  text_search.fold(tidy_spaces(fragment)).words().all(word => folded.contains(word))
+// How well a name fits what was typed, from worst to best.
+pub type Fit = not_at_all | letters_in_order | unbroken_words | whole_but_for_accents | whole
+
+// What was typed, in the forms that it's compared in.
+pub type Typed { key: Text, folded: Text, query: fuzzy.Query }
+
+pub fn Typed.new(fragment: Str) -> Typed {
+  tidy = tidy_spaces(fragment)
+  folded = text_search.fold(tidy)
+  Typed { key: unicode.name_key(tidy), query: fuzzy.query(folded), folded }
 }
 
-// A whole name comes first, then names with each typed word unbroken, and then scattered letters.
-// A better fuzzy score alone never decides, since a wrong landmark would quietly spoil the fix.
+pub fn Typed.fit(self, name: Str) -> Fit {
+  if unicode.name_key(name) == @key { return :whole }
+  if @folded.is_blank() { return :not_at_all }  // A stray accent by itself would fit every name.
+
+  folded = text_search.fold(name)
+  if folded == @folded { return :whole_but_for_accents }
+  if @folded.words().all(word => folded.contains(word)) { return :unbroken_words }
+  if @query.score(folded) is none { :not_at_all } else { :letters_in_order }
+}
+
+// Lower comes first in a list of rivals.
+fn Typed.rank(self, name: Str) -> (Int, Size) {
+  folded = text_search.fold(name)
+  (-(@query.score(folded) else 0), folded.size)
+}
+
+// Picks the one name that fits best. A better fuzzy score alone never decides, since a wrong
+// landmark would quietly spoil the fix.
 pub fn pick(landmarks: [Landmark], fragment: Str) -> Pick {
-  key = unicode.name_key(tidy_spaces(fragment))
-  if landmarks.find_where(landmark => unicode.name_key(landmark.name) == key) is some(index) {
-    return :one(index)
+  spec fits = landmarks.map(landmark => Int(Typed(fragment).fit(landmark.name)))
+
+  // It never guesses: every other name fits worse than the one that's picked.
+  claim if result is :one(picked) {
+    picked < landmarks.size
+      and fits[picked] > Int(Fit.not_at_all)
+      and every other in 0..landmarks.size {
+        if other != picked { fits[other] < fits[picked] }
+      }
   }
 
-  // A stray accent by itself would match every name.
-  if text_search.fold(key).is_blank() { return :no_match }
-
-  scattered = matches(landmarks, fragment)
-  unbroken = scattered.filter(index => has_every_word(landmarks[index].name, fragment))
-  closest = if unbroken.is_empty() { scattered } else { unbroken }
-  match closest {
-    [] => :no_match
-    [index] => :one(index)
-    else => :several(closest)
+  // It gives up only if no name fits, or if two fit equally well and none fits better.
+  claim (result is :no_match) == every fit in fits { fit == Int(Fit.not_at_all) }
+  claim if result is :several(rivals) {
+    rivals.size >= 2 and rivals[0] != rivals[1] and every rival in rivals {
+      rival < landmarks.size and every fit in fits { fit <= fits[rival] }
+    }
   }
+
+  typed = Typed(fragment)
+  var best = Fit.not_at_all, closest = List<Size>()
+  for index, landmark in landmarks {
+    invariant every done in 0..index { fits[done] <= Int(best) }
+    invariant every done in 0..index {
+      if fits[done] == Int(best) { closest.has(done) }
+    }
+
+    invariant every rival in closest { rival < index and fits[rival] == Int(best) }
+    invariant every later in 0..closest.size {
+      every earlier in 0..later { closest[earlier] < closest[later] }
+    }
+
+    invariant best is :not_at_all or not closest.is_empty()
+
+    fit = typed.fit(landmark.name)
+    if Int(fit) > Int(best) {
+      best = fit
+      closest.clear()
+    }
+
+    if fit == best { closest.push(index) }
+  }
+
+  if best is :not_at_all { return :no_match }
+  if closest is [index] { return :one(index) }
+  :several(closest.sorted_by(index => typed.rank(landmarks[index].name)))
 }

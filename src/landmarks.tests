@@ -1,3 +1,5 @@
+import random
+
 fn named(names: [Str]) -> List<Landmark> {
   names.map(name => Landmark { name, east: 0.0, north: 0.0 })
 }
@@ -41,6 +43,92 @@ test "it doesn't guess between names that both fit" {
   landmarks = named(["North Car Park", "Car Park South", "Mill"])
   expect pick(landmarks, each("car", "park", "cpk")) is :several(rivals)
     and rivals.sorted() == [0, 1]
+}
+
+test "a whole name needs its accents only to tell it from another whole name" {
+  landmarks = named(["Café Royal", "Café", "Résumé", "Resumé", "Pâté", "Pate"])
+  expect pick(landmarks, each("cafe", "café", "cafè")) == :one(1)
+  expect pick(landmarks, "resumé") == :one(3)
+  expect pick(landmarks, "resume") is :several(rivals) and rivals.sorted() == [2, 3]
+  expect pick(landmarks, "pâté") == :one(4)
+  expect pick(landmarks, "pate") == :one(5)
+}
+
+test "the rivals come best first" {
+  landmarks = named(["Ballpark Gate", "North Car Park", "Car Park", "Mill"])
+  expect pick(landmarks, "park") == :several([2, 1, 0])
+}
+
+// With so few letters, names often overlap.
+table Letter | typed: Str | lower: Str | plain: Str {
+  a          | "a"        | "a"        | "a"
+  capital_a  | "A"        | "a"        | "a"
+  e          | "e"        | "e"        | "e"
+  e_acute    | "é"        | "é"        | "e"
+  t          | "t"        | "t"        | "t"
+}
+
+type Words = List<List<Letter>>
+
+fn draw_words(edit rng: random.Rng) -> Words {
+  List.filled_by(rng.between(1, 2), _ => {
+    List.filled_by(rng.between(1, 3), _ => Letter.all[rng.below(Letter.all.size)])
+  })
+}
+
+fn spell(words: Words, form: fn(Letter) -> Text) -> Text {
+  words.map(word => word.map(letter => form(letter)).join("")).join(" ")
+}
+
+fn has_in_order(name: Str, word: Str) -> Bool {
+  var found = 0
+  for byte in name.bytes {
+    if word.get(found) == byte { found += 1 }
+  }
+
+  found == word.size
+}
+
+// The rule in NOTES.md, with none of the libraries that `pick` uses.
+fn best_fits(names: [Words], typed: Words) -> List<Size> {
+  plain_typed = spell(typed, letter => letter.plain)
+  for attempt in 0..4 {
+    var fitting = List<Size>()
+    for index, name in names {
+      plain = spell(name, letter => letter.plain)
+      fits = match attempt {
+        0 => spell(name, letter => letter.lower) == spell(typed, letter => letter.lower)
+        1 => plain == plain_typed
+        2 => plain_typed.words().all(word => plain.contains(word))
+        else => plain_typed.words().all(word => has_in_order(plain, word))
+      }
+
+      if fits { fitting.push(index) }
+    }
+
+    if not fitting.is_empty() { return fitting }
+  }
+
+  []
+}
+
+test "it picks as a plain reading of the rule does, in a short list or a long one" {
+  (count, lists) = each((2, 2000), (6, 2000), (300, 100))
+  var rng = random.new(1)
+  for _ in 0..lists {
+    names = List.filled_by(count, _ => draw_words(edit rng))
+    typed = draw_words(edit rng)
+    landmarks = names.map(name => {
+      Landmark { name: spell(name, letter => letter.typed), east: 0.0, north: 0.0 }
+    })
+
+    expected = best_fits(names, typed)
+    match pick(landmarks, spell(typed, letter => letter.typed)) {
+      :no_match => expect expected.is_empty()
+      :one(index) => expect expected == [index]
+      :several(rivals) => expect expected.size > 1 and expected == rivals.sorted()
+    }
+  }
 }
 
 test "every landmark in a list can be picked by its name" (names: List<Text>) {
