@@ -41,6 +41,8 @@ pub fn Logbook.enter(edit self, call: Call) {
 
 pub fn Logbook.remove_last(edit self) {
   require not @entries.is_empty()
+  claim identical(@landmarks, old @landmarks)
+  claim @entries == (old @entries)[..old @entries.size - 1]
 
   _ = @entries.pop()
 }

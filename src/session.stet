@@ -3,7 +3,7 @@ import printf
 import unicode
 import ./calls { Mistake }
 import ./landmarks
-import ./logbook { Logbook, NotPicked }
+import ./logbook { Entry, Logbook, NotPicked }
 import ./report
 
 pub type Reply = nothing | show(Text) | refuse(Text)
@@ -65,6 +65,35 @@ fn undo(edit book: Logbook) -> Reply {
 pub fn respond(edit book: Logbook, line: Str) -> Reply {
   // A line that's refused leaves the log as it was.
   claim if result is :refuse(_) { identical(book, old book) }
+  claim identical(book.landmarks, old book.landmarks)
+
+  spec command = unicode.trim(line).lower_ascii()
+  spec before = old book.entries
+  claim if command == "" { result is :nothing and book.entries == before }
+
+  // Undo takes back the last bearing and no other, and is refused only in an empty log.
+  claim if command == "undo" {
+    if before.is_empty() {
+      result is :refuse(_)
+    } else {
+      result is :show(_) and book.entries == before[..before.size - 1]
+    }
+  }
+
+  // Any other line adds just its own bearing, if it can be read and picks a landmark.
+  claim if command != "" and command != "undo" {
+    if calls.parse(line) returns call
+        and landmarks.pick(book.landmarks, call.fragment) is :one(landmark) {
+      result is :show(_)
+        and book.entries
+          == before + [Entry { landmark, bearing: call.bearing, accuracy: call.accuracy }]
+    } else {
+      result is :refuse(_)
+    }
+  }
+
+  // The answer ends with the report on the log as it now stands.
+  claim if result is :show(text) { text.ends_with(report.status(book)) }
 
   match unicode.trim(line).lower_ascii() {
     "" => :nothing

@@ -12,6 +12,35 @@ test "undo takes back the last bearing, and shows the fix as it was" {
   expect respond(edit book, " Undo ") == :show("Took back #3 Undo Farm 228.0° ±2.0°\n{before}")
 }
 
+type Team = south | west | farm | nowhere
+type Step = call(Team, degrees: u8) | mistyped | blank | undo
+type Steps = List<Step> where it.size <= 20
+
+test "whatever was taken back or refused, the log is as if only the rest was typed" (steps: Steps) {
+  var book = new_book(), standing = List<Text>()
+  for step in steps {
+    line: Text = match step {
+      :call(team, degrees) => "{team.name} {degrees} 5"
+      :mistyped => "south 1o 5"
+      :blank => " "
+      :undo => "undo"
+    }
+
+    reply = respond(edit book, line)
+    match step {
+      :call(:nowhere, _) | :mistyped => expect reply is :refuse(_)
+      :call(_, _) => standing.push(line)
+      :blank => expect reply is :nothing
+      :undo => expect (standing.pop() is none) == (reply is :refuse(_))
+    }
+
+    var fresh = new_book()
+    for kept in standing { expect respond(edit fresh, kept) is :show(_) }
+    expect book.entries == fresh.entries
+    if reply is :show(text) { expect text.cut('\n').1 == report.status(fresh) }
+  }
+}
+
 test "undo is refused in an empty log" {
   var book = new_book()
   expect respond(edit book, "undo") == :refuse("there's no bearing to take back")
