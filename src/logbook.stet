@@ -52,4 +52,9 @@ pub fn Logbook.ray(self, entry: Entry) -> Ray {
   Ray(vec2(F64(landmark.east), F64(landmark.north)), entry.bearing, entry.accuracy)
 }
 
-pub fn Logbook.solve(self) -> Outcome { screening.solve(@entries.map(entry => @ray(entry))) }
+pub fn Logbook.solve(self) -> Outcome {
+  // Every bearing in the log is judged afresh, and no earlier verdict counts.
+  claim identical(result, screening.solve(@entries.map(entry => @ray(entry))))
+
+  screening.solve(@entries.map(entry => @ray(entry)))
+}

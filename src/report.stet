@@ -6,6 +6,8 @@ import ./stansfield { Ellipse, Fix, Ray }
 
 // Entries are numbered from 1.
 pub fn entry(book: Logbook, index: Size) -> Text {
+  claim result.starts_with("#{index + 1} ")
+
   logged = book.entries[index]
   name = book.landmarks[logged.landmark].name
   "#{index + 1} {name} {angles.show(logged.bearing)} ±{angles.show(logged.accuracy)}"
@@ -25,7 +27,14 @@ fn ellipse(shape: Ellipse) -> Text {
 }
 
 fn reason(fix: Fix, ray: Ray) -> Text {
-  if fix.miss(ray) <= screening.max_miss {
+  // A bearing is said to waver if it passes, and otherwise to miss.
+  claim if screening.passes(fix, ray) {
+    result.starts_with("wavers: ")
+  } else {
+    result.starts_with(if fix.is_behind(ray) { "points away " } else { "misses " })
+  }
+
+  if not (fix.miss(ray) > screening.max_miss) {
     return "wavers: it passes this ellipse, but goes over the limit as the fix is reworked"
   }
 
@@ -35,21 +44,48 @@ fn reason(fix: Fix, ray: Ray) -> Text {
   "{how} the ellipse by {sigmas}σ (limit {screening.max_miss}σ)"
 }
 
-fn solved(book: Logbook, solution: Solution) -> List<Text> {
-  fix = solution.fix
-  place = "{whole(fix.position.x)} E, {whole(fix.position.y)} N"
-  used_count = solution.used.count(is_used => is_used)
-  var lines: List<Text> = [
-    "Fix: {place}, from {used_count} of {book.entries.size} bearings",
-    ellipse(fix.ellipse()),
-  ]
+fn summary(solution: Solution) -> Text {
+  claim result.starts_with("Fix: ")
 
-  for index, logged in book.entries {
-    if solution.used[index] { continue }
-    lines.push("Set aside: {entry(book, index)} {reason(fix, book.ray(logged))}")
+  place = "{whole(solution.fix.position.x)} E, {whole(solution.fix.position.y)} N"
+  used_count = solution.used.count(is_used => is_used)
+  "Fix: {place}, from {used_count} of {solution.used.size} bearings"
+}
+
+fn set_aside_line(book: Logbook, fix: Fix, index: Size) -> Text {
+  "Set aside: {entry(book, index)} {reason(fix, book.ray(book.entries[index]))}"
+}
+
+fn unused(used: [Bool]) -> List<Size> {
+  claim result == range_list(0, used.size).filter(index => not used[index])
+
+  var indexes = List<Size>()
+  for index, is_used in used {
+    if not is_used { indexes.push(index) }
   }
 
-  if used_count == book.entries.size { lines.push("Set aside: none") }
+  indexes
+}
+
+fn solved(book: Logbook, solution: Solution) -> List<Text> {
+  require solution.used.size == book.entries.size
+
+  // The solution's fix and ellipse come first. Then each bearing that it leaves out has one line,
+  // in order, and no other has. A close call comes last.
+  spec left_out = range_list(0, book.entries.size).filter(index => not solution.used[index])
+  claim result.size == 2 + max(left_out.size, 1) + if solution.is_contested { 1 } else { 0 }
+  claim result[0] == summary(solution) and result[1] == ellipse(solution.fix.ellipse())
+  claim every row, index in left_out {
+    result[2 + row] == set_aside_line(book, solution.fix, index)
+  }
+
+  claim if left_out.is_empty() { result[2] == "Set aside: none" }
+  claim if solution.is_contested { result[result.size - 1].starts_with("Close call: ") }
+
+  var lines: List<Text> = [summary(solution), ellipse(solution.fix.ellipse())]
+  aside = unused(solution.used)
+  lines.append(aside.map(index => set_aside_line(book, solution.fix, index)))
+  if aside.is_empty() { lines.push("Set aside: none") }
   if solution.is_contested {
     lines.push("Close call: another choice of bearings fits about as well, so ask for more.")
   }
@@ -59,6 +95,10 @@ fn solved(book: Logbook, solution: Solution) -> List<Text> {
 
 // The fix, its ellipse and the bearings that are set aside, or else why there's no fix.
 pub fn status(book: Logbook) -> Text {
+  claim if book.solve() is :solved(solution) { result == solved(book, solution).join("\n") }
+  claim result.starts_with("No fix") == (book.solve() is not :solved(_))
+  claim (result == "No fix: it takes at least two bearings.") == (book.entries.size < 2)
+
   match book.solve() {
     :solved(solution) => solved(book, solution).join("\n")
     :too_few => "No fix: it takes at least two bearings."

@@ -1,6 +1,7 @@
+import random
 import vectors { vec2 }
 import ./calls
-import ./hunts { ellipses_to }
+import ./hunts { degrees_to, ellipses_to }
 import ./landmarks
 
 // These all look at (0, 0) on the bearings 0°, 90°, 225° and 180°.
@@ -159,4 +160,77 @@ test "far from every team, the starts at landmarks don't overturn bearings that 
     "tower 334.2 11", "north 77.5 4", "north 70.7 7", "north 73.7 14",
   ]
   expect fix_line(lines) == "Fix: 431719 E, 5622630 N, from 8 of 8 bearings"
+}
+
+// A log of bearings on a fox among the example's landmarks, of which about one in four is wild.
+fn drawn_log(edit rng: random.Rng) -> Logbook {
+  var book = example_log([])
+  fox = vec2(428_700.0 + 5900.0 * rng.float(), 5_617_100.0 + 6300.0 * rng.float())
+  for _ in 0..rng.between(2, 12) {
+    team = copy book.landmarks[rng.below(6)]
+    accuracy = [0.1, 2.0, 5.0, 15.0][rng.below(4)]
+    error = if rng.below(4) == 0 { 360.0 * rng.float() } else { accuracy * rng.normal() }
+    degrees = degrees_to(vec2(F64(team.east), F64(team.north)), fox) + error
+    book.enter(calls.parse("{team.name} {degrees.to_fixed(1)} {accuracy}"))
+  }
+
+  book
+}
+
+// The numbers in a printed line, in order.
+fn numbers_in(line: Str) -> List<F64> {
+  spaced = line.chars.map(c => if c is '0'..='9' | '.' | '-' { "{c}" } else { " " }).join("")
+  spaced.words().filter_map(word => word.to_float())
+}
+
+test "the printed numbers are the solution's, but for rounding" {
+  var rng = random.new(1), misses_read = 0
+  var books = List.filled_by(1000, _ => drawn_log(edit rng))
+
+  // #3 wavers.
+  books.push(example_log(["church 119 3", "tower 95 5", "north 147 5", "mill 231 2"]))
+  for book in books {
+    :solved(solution) = book.solve() else continue
+    text = status(book)
+    lines = text.lines()
+    fix = solution.fix
+    set_aside = lines.filter(line => line.starts_with("Set aside: #"))
+
+    [east, north, used, logged] = numbers_in(lines[0]) else panic("four numbers")
+    expect east.is_near(fix.position.x, 0.5) and north.is_near(fix.position.y, 0.5)
+    expect logged == F64(book.entries.size) and used == logged - F64(set_aside.size)
+
+    [_, along, heading, opposite, across] = numbers_in(lines[1]) else panic("five numbers")
+    expect along.is_near(fix.ellipse().semi_major, if along < 10.0 { 0.05 } else { 0.5 })
+    expect across.is_near(fix.ellipse().semi_minor, if across < 10.0 { 0.05 } else { 0.5 })
+    expect 0.0 <= heading < 180.0 and opposite == heading + 180.0
+    expect [heading, heading - 180.0].any(end => end.is_near(fix.ellipse().heading, 0.5))
+
+    for index, each_entry in book.entries {
+      miss = fix.miss(book.ray(each_entry))
+      line = set_aside.first_where(each_line => each_line.contains("#{index + 1} ")) else {
+        expect miss <= 3.0
+        continue
+      }
+
+      if miss <= 3.0 {
+        expect line.contains(" wavers: ")
+        continue
+      }
+
+      [_, bearing, accuracy, sigmas, limit] = numbers_in(line) else panic("five numbers")
+      expect bearing == F64(each_entry.bearing) / 10.0
+      expect accuracy == F64(each_entry.accuracy) / 10.0
+      expect limit == 3.0 and sigmas > limit and sigmas.is_near(miss + 0.05, 0.0501)
+      misses_read += 1
+    }
+  }
+
+  expect misses_read >= 1000
+}
+
+test "a fix west and south of the grid's origin keeps its signs" {
+  var book = Logbook(landmarks.parse("name,east,north\nA,-250.4,-2000\nB,-2000,-70.6"))
+  for line in ["a 0 2", "b 90 2"] { book.enter(calls.parse(line)) }
+  expect status(book).lines()[0] == "Fix: -250 E, -71 N, from 2 of 2 bearings"
 }
