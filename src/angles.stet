@@ -19,6 +19,12 @@ fn nearest_tenth(seconds: Int) -> Int {
 fn normalize(seconds: Int) -> Bearing {
   // Whole turns aside, the bearing is within half a tenth of the angle.
   claim (seconds - result * 360 + 180).floor_mod(360 * 3600) <= 360
+
+  // From halfway between two tenths, it goes away from zero.
+  claim if seconds.floor_mod(360) == 180 {
+    (seconds + seconds.sign() * 180 - result * 360).floor_mod(360 * 3600) == 0
+  }
+
   claim never panics
 
   nearest_tenth(seconds).floor_mod(3600)

@@ -34,6 +34,26 @@ test "every bearing reads back from how it's shown, and from its minutes" {
   }
 }
 
+// The tenth of a degree that's nearest to `amount / per_degree` degrees, on the compass.
+fn nearest_bearing(sign: Str, amount: Int, per_degree: Int) -> Int {
+  tenths = (20 * amount + per_degree) / (2 * per_degree)
+  (if sign == "-" { -tenths } else { tenths }).floor_mod(3600)
+}
+
+test "every thousandth of a degree and every tenth of a minute goes to the nearest tenth" {
+  sign = each("", "-")
+  degrees = each(0, 7, 359, 360, 1_000_079)
+  for thousandths in 0..1000 {
+    expect parse_bearing("{sign}{degrees}.{thousandths.zero_pad(3)}")
+      == nearest_bearing(sign, degrees * 1000 + thousandths, 1000)
+  }
+
+  for tenths in 0..600 {
+    expect parse_bearing("{sign}{degrees}:{tenths / 10}.{tenths % 10}")
+      == nearest_bearing(sign, degrees * 600 + tenths, 600)
+  }
+}
+
 test "any text gives a bearing or is refused" (text: Text) {
   if parse_bearing(text) is some(bearing) { expect parse_bearing(show(bearing)) == bearing }
 }
