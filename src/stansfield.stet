@@ -215,8 +215,21 @@ fn likeliest_point(rays: [Ray]) -> Point? {
   if beats_the_horizon(rays, least) { best } else { none }
 }
 
+// The point is at least a centimetre ahead of two teams that stand in different places.
+pub spec fn two_places_point_toward(rays: [Ray], point: Point) -> Bool {
+  any one in rays {
+    any other in rays {
+      one.origin != other.origin
+        and one.direction.dot(point - one.origin) >= 0.01
+        and other.direction.dot(point - other.origin) >= 0.01
+    }
+  }
+}
+
 // One place can't give a range. If the point is at a landmark, it takes two others.
 fn is_ahead_of_two_places(rays: [Ray], point: Point) -> Bool {
+  claim if result { two_places_point_toward(rays, point) }
+
   first = rays.first_where(ray => ray.points_toward(point)) else return false
   rays.any(ray => ray.points_toward(point) and ray.origin != first.origin)
 }
@@ -225,6 +238,8 @@ fn is_ahead_of_two_places(rays: [Ray], point: Point) -> Bool {
 // ray's own normal here, two bearings from one landmark would seem to give the range too, and the
 // ellipse would be too small. No team counts as nearer than `nearest` metres.
 fn fix_at(rays: [Ray], position: Point, nearest: F64) -> Fix? {
+  claim if result is some(fix) { identical(fix.position, position) }
+
   var information = Symmetric {}
   for ray in rays {
     if ray.direction.dot(position - ray.origin) <= 0.0 { continue }  // Its line stops short.
@@ -238,6 +253,7 @@ fn fix_at(rays: [Ray], position: Point, nearest: F64) -> Fix? {
 // Returns the fix from all of the rays, or none if the likeliest place isn't ahead of two places.
 pub fn locate(rays: [Ray]) -> Fix? {
   claim if rays.size < 2 { result is none }
+  claim if result is some(fix) { two_places_point_toward(rays, fix.position) }
 
   position = try likeliest_point(rays)
   if not is_ahead_of_two_places(rays, position) { return none }
