@@ -26,6 +26,11 @@ test "a faulty list is refused" {
   expect parse("name,east\nMill,0") fails InvalidList { .. }
 }
 
+test "a coordinate can be up to 100,000 km from 0, and no more" {
+  expect problem("Mill,100000000,-100000000") == "none"
+  expect problem("Mill,{each("100000001,0", "0,-100000001")}").contains("line 2")
+}
+
 test "part of a name picks it, whatever its case, accents or word order" {
   landmarks = named(["Water Tower", "Café Royal", "Car Park"])
   expect pick(landmarks, each("tower", "TOW", "wtr", "tower  water")) == :one(0)

@@ -88,6 +88,17 @@ test "one bearing that wavers doesn't keep out another that would pass once it's
     """
 }
 
+test "in a close call, a choice with no waverer beats earlier bearings that have one" {
+  text = status(example_log(["mill 218 15", "tower 64 2", "mast 210 3", "south 297 2"]))
+  expect text.lines()[2].starts_with("Set aside: #2 Water Tower")
+  expect text.lines()[3].starts_with("Close call") and not text.contains("wavers")
+}
+
+test "the search starts from a landmark that's a poor fit itself" {
+  expect fix_line(["north 152 5", "tower 128 10", "south 105 15", "tower 111 3"])
+    == "Fix: 433986 E, 5617104 N, from 4 of 4 bearings"
+}
+
 test "a sharp bearing from just past the others' crossing moves the fix to its landmark" {
   rows = "A,200,-1000\nB,500,-1000\nC,-100,-400\nD,-300,600"
   var book = Logbook(landmarks.parse("name,east,north\n{rows}"))

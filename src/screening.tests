@@ -161,6 +161,16 @@ test "wild bearings seldom send the teams astray, in a short log or a long one" 
   expect astray * 50 <= hunts_run
 }
 
+test "a long log that opens with wild bearings gives the fix from its later ones" {
+  var rng = random.new(7)
+  for _ in 0..20 {
+    rays = with_wild(edit rng, honest_rays(edit rng, 40), 40) + honest_rays(edit rng, 30)
+    solution = solution_of(rays)
+    expect ellipses_to(solution.fix, vec2(0.0, 0.0)) <= 4.0
+    expect solution.used[40..].count(is_used => is_used) >= 28
+  }
+}
+
 test "teams that keep calling in, some from near the fox, get a fix from most of their bearings" {
   var rng = random.new(4)
   for _ in 0..500 {

@@ -20,3 +20,9 @@ sed -n '/^#200 /,$p' out > last
 grep -qx 'Fix: 430000 E, 5620000 N, from 160 of 200 bearings' last
 sed -n 's/^Set aside: #\([0-9]*\) .*/\1/p' last > set_aside
 seq 1 5 200 | diff - set_aside
+
+# Input that can't be read, as a folder can't, makes the exit code 2.
+status=0
+"$PROGRAM" places.csv < . 2> errors || status=$?
+test "$status" -eq 2
+grep -q '^foxlog: "standard input"' errors
