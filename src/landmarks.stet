@@ -62,8 +62,12 @@ pub fn Typed.new(fragment: Str) -> Typed {
   Typed { key: unicode.name_key(tidy), query: fuzzy.query(folded), folded }
 }
 
+fn Typed.is_whole(self, name: Str) -> Bool { unicode.name_key(name) == @key }
+
 pub fn Typed.fit(self, name: Str) -> Fit {
-  if unicode.name_key(name) == @key { return :whole }
+  claim (result is :whole) == @is_whole(name)
+
+  if @is_whole(name) { return :whole }
   if @folded.is_blank() { return :not_at_all }  // A stray accent by itself would fit every name.
 
   folded = text_search.fold(name)
@@ -115,6 +119,7 @@ pub fn pick(landmarks: [Landmark], fragment: Str) -> Pick {
 
     invariant best is :not_at_all or not closest.is_empty()
 
+    if best is :whole and not typed.is_whole(landmark.name) { continue }  // This saves time.
     fit = typed.fit(landmark.name)
     if Int(fit) > Int(best) {
       best = fit

@@ -27,9 +27,16 @@ pub fn Symmetric.inverse(self) -> Symmetric? {
 // Returns the larger one first.
 pub fn Symmetric.eigenvalues(self) -> (F64, F64) {
   mean = (@xx + @yy) / 2.0
-  spread = ((@xx - @yy) / 2.0).hypot(@xy)
+  spread = vec2((@xx - @yy) / 2.0, @xy).length()
   (mean + spread, mean - spread)
 }
 
 // The direction of the larger eigenvalue, in radians clockwise from the y axis.
 pub fn Symmetric.major_direction(self) -> F64 { (2.0 * @xy).atan2(@yy - @xx) / 2.0 }
+
+// The same as a unit vector, either way along it. It's quicker than going by the angle.
+pub fn Symmetric.major_axis(self) -> Vec2<F64> {
+  (larger, _) = @eigenvalues()
+  axis = if @xx > @yy { vec2(larger - @yy, @xy) } else { vec2(@xy, larger - @xx) }
+  axis.normalize() else vec2(0.0, 1.0)  // A circle has an axis in every direction.
+}

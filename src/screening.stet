@@ -96,7 +96,9 @@ fn members(rays: [Ray], group: [Bool]) -> List<Ray> {
   chosen
 }
 
-fn kept_by(fix: Fix, rays: [Ray]) -> Group { rays.map(ray => not (fix.miss(ray) > max_miss)) }
+fn kept_by(fix: Fix, rays: [Ray]) -> Group {
+  rays.map(ray => not fix.misses_by_over(ray, max_miss))
+}
 
 fn would_miss(rays: [Ray], used: Group, index: Size) -> Bool {
   require index < used.size, used.size == rays.size

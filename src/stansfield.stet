@@ -275,23 +275,22 @@ pub fn Fix.ellipse(self) -> Ellipse {
 // The metres from the point to the ellipse, or 0 if it's inside.
 //
 // Along each half-axis a, the nearest place on the edge has the point's own coordinate times
-// a² / (a² + t), for one t. Newton's method climbs to that t from 0, and never passes it.
+// a² / (a² + t), for one t. Newton's method climbs to that t from below, and never passes it.
 fn Fix.distance_to(self, point: Point) -> F64 {
   (larger, smaller) = @covariance.eigenvalues()
-  angle = @covariance.major_direction()
-  axis = vec2(angle.sin(), angle.cos())
+  axis = @covariance.major_axis()
   offset = vec2(axis.dot(point - @position), axis.cross(point - @position))
-  var divisors = vec2(larger, smaller), t = 0.0
-  stretched = offset.times(divisors.map(square => square.sqrt()))
+  stretched = offset.times(vec2(larger.sqrt(), smaller.sqrt()))
+  var t = max(stretched.length() - larger, 0.0)
   for _ in 0..max_steps {
+    divisors = vec2(larger + t, smaller + t)
     place = stretched.over(divisors)  // This is in half-axes, so on the edge its length is 1.
     excess = place.length() - 1.0
     if excess < on_the_edge { break }
     t += excess * place.length_squared() / place.dot(place.over(divisors))
-    divisors = vec2(larger + t, smaller + t)
   }
 
-  t * offset.over(divisors).length()
+  t * offset.over(vec2(larger + t, smaller + t)).length()
 }
 
 pub fn Fix.is_behind(self, ray: Ray) -> Bool { ray.direction.dot(@position - ray.origin) < 0.0 }
@@ -299,20 +298,35 @@ pub fn Fix.is_behind(self, ray: Ray) -> Bool { ray.direction.dot(@position - ray
 // Whether the ray's landmark is within one long half-axis of the fix.
 pub fn Fix.is_near(self, ray: Ray) -> Bool { ray.range(@position) < @ellipse().semi_major }
 
+// How far the ellipse reaches to each side of its middle, across the ray.
+fn Fix.reach(self, ray: Ray) -> F64 { ray.normal().dot(@covariance.times(ray.normal())).sqrt() }
+
+// What the miss would be if the line ran behind its team too.
+fn Fix.line_miss(self, ray: Ray) -> F64 {
+  max(ray.normal().dot(ray.origin - @position).abs() - @reach(ray), 0.0) / ray.spread(@position)
+}
+
+// The ellipse's nearest place to that whole line, or the middle of the line's way through it.
+fn Fix.nearest_to_line(self, ray: Ray) -> Point {
+  aside = ray.normal().dot(ray.origin - @position)
+  reach = @reach(ray)
+  @position + @covariance.times(ray.normal()) * (aside / (reach * max(reach, aside.abs())))
+}
+
 // How far the ray passes outside the ellipse, in its own standard deviations, or 0 if it touches.
 pub fn Fix.miss(self, ray: Ray) -> F64 {
-  normal = ray.normal()
-  aside = normal.dot(ray.origin - @position)
-  reach = normal.dot(@covariance.times(normal)).sqrt()
-
-  // This is the ellipse's nearest place to the whole line, or the middle of the line's way through.
-  // If that's behind the team, the ray comes no closer than its landmark.
-  nearest = @position + @covariance.times(normal) * (aside / (reach * max(reach, aside.abs())))
-  gap = if ray.direction.dot(nearest - ray.origin) < 0.0 {
-    @distance_to(ray.origin)
-  } else {
-    max(aside.abs() - reach, 0.0)
+  // If the line comes closest behind its team, the ray comes no closer than its landmark.
+  if ray.direction.dot(@nearest_to_line(ray) - ray.origin) < 0.0 {
+    from_landmark = @distance_to(ray.origin) / ray.spread(@position)
+    if from_landmark > @line_miss(ray) { return from_landmark }
   }
 
-  gap / ray.spread(@position)
+  @line_miss(ray)
+}
+
+// Most wild bearings miss with their whole line, which is much quicker to find out.
+pub fn Fix.misses_by_over(self, ray: Ray, limit: F64) -> Bool {
+  claim result == (@miss(ray) > limit)
+
+  @line_miss(ray) > limit or @miss(ray) > limit
 }
