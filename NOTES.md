@@ -5,6 +5,10 @@
 - **What if bearings meet well ahead of every team, but somewhere at or near a landmark is
   likelier?** Then "the likeliest place" and "the same fix as before, far from the teams" can't
   both hold. We give the likeliest, by rule 6. That happens in about one simulated hunt in 20,000.
+- **What if a bearing passes while it's out, and once it's in, spoils the fix without missing it?**
+  It may leave no crossing, or push out another that does the same to it. By rule 9 it doesn't
+  waver, so by rule 3 it can't stay out. We drop that choice of bearings, and give the next
+  likeliest, or no fix if there's none.
 
 ## Rules that must always hold
 
@@ -48,6 +52,6 @@
   that calls in often doesn't draw the fix onto itself.
 - While there's no fix, there's no ellipse, and nothing is listed as set aside.
 - When different choices of bearings each meet rule 3, the likeliest that's found wins. If it's a
-  close call, the earlier bearings stand, and the log says so.
+  close call, a choice with no waverer wins, then the earlier bearings stand, and the log says so.
 - In a log of more than 32 bearings, the search starts from a fixed sample of pairs and landmarks,
   and not from them all. The same log always gives the same fix.

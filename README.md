@@ -69,21 +69,56 @@ it in about 8 in 10 of the hunts that would be in the first row.
 
 ## What's proved
 
-- An angle is rounded to the nearest tenth of a degree, and brought into 0.0° to 359.9°. Reading it
-  from the typed text is only tested.
-- Every logged bearing is from a landmark in the loaded list. Picking the right one is only tested.
-- A line that's refused leaves the log as it was.
+**Entering**
+
+- An angle is rounded to the nearest tenth of a degree, with a half going away from zero, and
+  brought into 0.0° to 359.9°. Reading the name and the angles from the typed line is only tested.
+- Every logged bearing is from a landmark in the loaded list.
+- The log never guesses: a landmark is picked just when its name fits, and every other name fits
+  worse. Grading how well one name fits is only tested.
+- A line that can be read and picks a landmark adds just that bearing to the end of the log. `undo`
+  takes back just the last one, and is refused only in an empty log. Any other line, blank or
+  refused, leaves the log as it was.
+
+**The fix**
 
 These are checked on every entry, and it's proved that no fix is found without that check:
 
-- A bearing that misses the fix's ellipse by more than three standard deviations is set aside. No
-  other is, unless some bearing wavers (see NOTES.md).
-- The fix is just what the remaining bearings give by themselves, and at least two remain.
+- A bearing that misses the fix's ellipse by more than three standard deviations is set aside.
+- No other is, unless that very bearing would miss once it was let in, and at least three are used.
+- The fix is just what the remaining bearings give by themselves. At least two remain, and they
+  point toward it from two different places.
+
+It's also proved that the search doesn't give up too soon:
+
+- In a log of up to 8 bearings, there's no fix only if no choice of them keeps the rules above.
+- In a log of up to 32, there's a fix if two bearings give one that both pass and the rest miss.
+- In any log, there's a fix if all of the bearings together give one that they all pass.
+
+Beyond those cases, the search can miss a choice that would have given a fix.
+
+**The report**
+
+- The answer to each bearing or `undo` ends with the report on the log as it then stands, with
+  every bearing judged afresh.
+- The report says "No fix" just when the search found none. Otherwise it has one "Set aside" line
+  for each bearing that the fix leaves out, and for no other. That line says "wavers" just when the
+  bearing passes the ellipse.
+
+These proofs are about calls that return. They don't rule out a crash or an endless search.
 
 ## What's only tested
 
-The geometry is tested against hand-worked cases, brute-force searches and thousands of simulated
-hunts. That covers the fix, its ellipse, the size of a miss, the choice of which bearings to trust,
-and that a fix is found at all. The search for the fix tries several starts, but can still miss the
-likeliest place: with the fox within 500 m of a team, it did in 2 of 20,000 simulated hunts. The
-printed text and the prompt are tested by running the program.
+**The geometry.** The proofs take as given the place and the ellipse that a choice of bearings
+gives, whether it gives any, and the size of a miss. Those are tested against hand-worked cases,
+brute-force searches and thousands of simulated hunts. A miss is compared with the gap to points all
+round the ellipse, for bearings all round the compass. The search for the fix tries several starts,
+but can still miss the likeliest place: with the fox within 500 m of a team, it did in 2 of 20,000
+simulated hunts.
+
+**Which choice wins** when several keep the rules, and whether that's a close call. In small hunts,
+it's compared with trying every choice.
+
+**The text.** Reading angles and grading names are compared with plain versions of their rules. The
+numbers in the report are read back and compared with the fix. Reading the landmarks, the prompt,
+the exit codes, and that each answer is printed are tested by examples and by running the program.
