@@ -108,6 +108,8 @@ pub fn pick(landmarks: [Landmark], fragment: Str) -> Pick {
   var best = Fit.not_at_all, closest = List<Size>()
   for index, landmark in landmarks {
     invariant every done in 0..index { fits[done] <= Int(best) }
+
+    // No rival is left out, so one that's alone really is the best.
     invariant every done in 0..index {
       if fits[done] == Int(best) { closest.has(done) }
     }

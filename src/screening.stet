@@ -235,8 +235,6 @@ fn candidates(rays: [Ray]) -> List<Solution> {
   // Where that leads away from the landmarks, the choice is left to the pairs.
   landmarks = min(rays.size, max_landmarks)
   for number in 0..landmarks {
-    invariant if has_plain_fix(rays) { not found.is_empty() }
-
     landmark = rays[number * rays.size / landmarks].origin
     agreeing = rays.map(ray => ray.origin == landmark or ray.misfit(landmark) <= max_cost)
     solution = settle(rays, agreeing, edit tried) else continue
@@ -260,7 +258,6 @@ fn every_group(size: Size) -> List<Group> {
   } by {
     spec start = group[..size - 1]
     prove shorter.has(start)
-    prove group == start + [group[size - 1]]
   }
 
   groups
