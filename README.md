@@ -109,12 +109,12 @@ These proofs are about calls that return. They don't rule out a crash or an endl
 
 ## What's only tested
 
-**The geometry.** The proofs take as given the place and the ellipse that a choice of bearings
-gives, whether it gives any, and the size of a miss. Those are tested against hand-worked cases,
-brute-force searches and thousands of simulated hunts. A miss is compared with the gap to points all
-round the ellipse, for bearings all round the compass. The search for the fix tries several starts,
-but can still miss the likeliest place: with the fox within 500 m of a team, it did in 2 of 20,000
-simulated hunts.
+**The geometry.** The proofs take as given the line that a bearing draws on the map, the place and
+the ellipse that a choice of bearings gives, whether it gives any, and the size of a miss. Those are
+tested against hand-worked cases, brute-force searches and thousands of simulated hunts. A miss is
+compared with the gap to points all round the ellipse, for bearings all round the compass. The
+search for the fix tries several starts, but can still miss the likeliest place: with the fox within
+500 m of a team, it did in 2 of 20,000 simulated hunts.
 
 **Which choice wins** when several keep the rules, and whether that's a close call. In small hunts,
 it's compared with trying every choice.

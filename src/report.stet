@@ -53,6 +53,10 @@ fn summary(solution: Solution) -> Text {
 }
 
 fn set_aside_line(book: Logbook, fix: Fix, index: Size) -> Text {
+  // The number and the reason are that bearing's own.
+  claim result.starts_with("Set aside: #{index + 1} ")
+  claim result.ends_with(reason(fix, book.ray(book.entries[index])))
+
   "Set aside: {entry(book, index)} {reason(fix, book.ray(book.entries[index]))}"
 }
 
