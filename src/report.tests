@@ -149,6 +149,14 @@ test "three bearings that agree give a fix, though no start of the search leads 
     == "Fix: 433800 E, 5623400 N, from 3 of 4 bearings"
 }
 
+test "seven bearings that agree aren't set aside for three that meet at a landmark" {
+  lines = [
+    "north 143 15", "south 305 5", "church 178 15", "tower 192 2",
+    "tower 291 10", "tower 122 15", "tower 144 10", "tower 134 3",
+  ]
+  expect fix_line(lines) == "Fix: 431835 E, 5617786 N, from 7 of 8 bearings"
+}
+
 test "a fix at a landmark has an ellipse of some width" {
   expect example_fix(["mast 207 2", "tower 351 5", "church 117 3"]).ellipse().semi_minor >= 10.0
 }
