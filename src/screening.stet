@@ -307,6 +307,16 @@ pub fn solve(rays: [Ray]) -> Outcome {
     every solution: Solution { not follows_the_rules(solution, rays) }
   }
 
+  // A short log never passes over a much likelier choice, or keeps quiet about a close one.
+  claim if rays.size <= 8 and result is :solved(solution) {
+    every rival: Solution {
+      if follows_the_rules(rival, rays) and rival.used != solution.used {
+        not (solution.cost(rays) > rival.cost(rays) + 2.0)
+          and (solution.is_contested or not (rival.cost(rays) <= solution.cost(rays) + 2.0))
+      }
+    }
+  }
+
   if rays.size < 2 { return :too_few }
 
   var found = candidates(rays)
