@@ -51,7 +51,9 @@
 - Bearings from one landmark disagree as much at the landmark as they do just beside it, so a team
   that calls in often doesn't draw the fix onto itself.
 - While there's no fix, there's no ellipse, and nothing is listed as set aside.
-- When different choices of bearings each meet rule 3, the likeliest that's found wins. If it's a
-  close call, a choice with no waverer wins, then the earlier bearings stand, and the log says so.
+- When different choices of bearings each meet rule 3, the likeliest wins. If it's a close call, a
+  choice with no waverer wins, then the earlier bearings stand, and the log says so.
+- In a log of up to 8 bearings, every choice is tried. A longer one is searched, and the likeliest
+  that's found wins.
 - In a log of more than 32 bearings, the search starts from a fixed sample of pairs and landmarks,
   and not from them all. The same log always gives the same fix.

@@ -91,11 +91,13 @@ These are checked on every entry, and it's proved that no fix is found without t
 
 It's also proved that the search doesn't give up too soon:
 
-- In a log of up to 8 bearings, there's no fix only if no choice of them keeps the rules above.
+- In a log of up to 8 bearings, there's no fix only if no choice of them keeps the rules above. No
+  other such choice is much likelier than the one that's given, and if one is about as likely, the
+  log says "Close call".
 - In a log of up to 32, there's a fix if two bearings give one that both pass and the rest miss.
 - In any log, there's a fix if all of the bearings together give one that they all pass.
 
-Beyond those cases, the search can miss a choice that would have given a fix.
+In a log of more than 8, the search can still miss a likelier choice, or the only one.
 
 **The report**
 
@@ -116,8 +118,9 @@ compared with the gap to points all round the ellipse, for bearings all round th
 search for the fix tries several starts, but can still miss the likeliest place: with the fox within
 500 m of a team, it did in 2 of 20,000 simulated hunts.
 
-**Which choice wins** when several keep the rules, and whether that's a close call. In small hunts,
-it's compared with trying every choice.
+**Which choice wins.** The proofs take as given the score for how likely a choice is. That score,
+who wins a close call, and the search in longer logs are tested by examples, and by comparing with
+every choice in small hunts.
 
 **The text.** Reading angles and grading names are compared with plain versions of their rules. The
 numbers in the report are read back and compared with the fix. Reading the landmarks, the prompt,

@@ -173,12 +173,18 @@ test "at a landmark, the ellipse allows for a fox further up the bearing" {
   expect ellipses_to(example_fix(lines), vec2(429_900.0, 5_622_330.0)) <= 3.0
 }
 
-test "far from every team, the starts at landmarks don't overturn bearings that agree" {
-  lines = [
+test "far from every team, all of the bearings agree, but a likelier choice of them wins" {
+  book = example_log([
     "church 64.5 15", "tower 6.7 12", "north 75.9 4", "mast 244.7 3",
     "tower 334.2 11", "north 77.5 4", "north 70.7 7", "north 73.7 14",
-  ]
-  expect fix_line(lines) == "Fix: 431719 E, 5622630 N, from 8 of 8 bearings"
+  ])
+  rays = book.entries.map(logged => book.ray(logged))
+  fix = stansfield.locate(rays) else panic("they cross")
+  expect summary(Solution { fix, used: rays.map(each_ray => fix.miss(each_ray) <= 3.0) })
+    == "Fix: 431719 E, 5622630 N, from 8 of 8 bearings"
+
+  // #5 is 2.8σ off that fix, and the other seven agree much better without it.
+  expect status(book).lines()[0] == "Fix: 432798 E, 5622937 N, from 7 of 8 bearings"
 }
 
 // A log of bearings on a fox among the example's landmarks, of which about one in four is wild.

@@ -22,7 +22,7 @@ const max_pairs = 500
 // So is each bearing's landmark, while there are at most this many bearings.
 const max_landmarks = 32
 
-// If no start leads to a fix, every group is tried, while there are at most this many bearings.
+// Every group is tried, with no need for a search, while there are at most this many bearings.
 const max_short_log = 8
 
 // Groups whose costs differ by no more than this are about as likely: the odds are under 3 to 1.
@@ -82,6 +82,26 @@ pub spec fn has_plain_fix(rays: [Ray]) -> Bool {
     or rays.size <= 32 and any second in 0..rays.size {
       any first in 0..second { is_settled(rays, just_two(rays.size, first, second)) }
     }
+}
+
+proof fn settled_follows_the_rules(rays: [Ray], used: Group) {
+  require is_settled(rays, used)
+  claim stansfield.locate(used_rays(rays, used)) is some(fix)
+    and follows_the_rules(Solution { fix, used }, rays)
+}
+
+proof fn plain_fix_follows_the_rules(rays: [Ray]) {
+  claim if has_plain_fix(rays) {
+    any solution: Solution { follows_the_rules(solution, rays) }
+  }
+
+  prove every used: Group {
+    if is_settled(rays, used) {
+      any solution: Solution { follows_the_rules(solution, rays) }
+    }
+  } by {
+    settled_follows_the_rules(rays, used)
+  }
 }
 
 fn members(rays: [Ray], group: [Bool]) -> List<Ray> {
@@ -199,14 +219,16 @@ fn starting_pairs(count: Size) -> List<(Size, Size)> {
 
 // Lower is likelier. A bearing that's set aside costs as much as one that's three sigmas off, and
 // none costs more, or a wild one from inside the ellipse would count against the right group.
-fn Solution.cost(self, rays: [Ray]) -> F64 {
+fn cost(rays: [Ray], used: [Bool], fix: Fix) -> F64 {
   var total = 0.0
   for index, ray in rays {
-    total += if @used[index] { min(ray.misfit(@fix.position), max_cost) } else { max_cost }
+    total += if used[index] { min(ray.misfit(fix.position), max_cost) } else { max_cost }
   }
 
   total
 }
+
+fn Solution.cost(self, rays: [Ray]) -> F64 { cost(rays, @used, @fix) }
 
 fn candidates(rays: [Ray]) -> List<Solution> {
   claim every solution in result { follows_the_rules(solution, rays) }
@@ -267,7 +289,7 @@ fn every_group(size: Size) -> List<Group> {
 fn solution_with(rays: [Ray], used: Group) -> Solution? {
   require used.size == rays.size
   claim if result is some(solution) {
-    follows_the_rules(solution, rays)
+    follows_the_rules(solution, rays) and solution.used == used
   } else {
     every solution: Solution {
       if solution.used == used { not follows_the_rules(solution, rays) }
@@ -288,15 +310,50 @@ fn solution_with(rays: [Ray], used: Group) -> Solution? {
 
 fn every_solution(rays: [Ray]) -> List<Solution> {
   claim every solution in result { follows_the_rules(solution, rays) }
-  claim if result.is_empty() {
-    every solution: Solution { not follows_the_rules(solution, rays) }
+  claim every rival: Solution {
+    if follows_the_rules(rival, rays) {
+      any solution in result {
+        solution.used == rival.used and identical(solution.fix, rival.fix)
+      }
+    }
   }
 
   every_group(rays.size).filter_map(group => solution_with(rays, group))
 }
 
+// The rival isn't much likelier than the solution, and if it's about as likely, that's pointed out.
+pub spec fn holds_up_against(solution: Solution, rival: Solution, rays: [Ray]) -> Bool {
+  not (solution.cost(rays) - 2.0 > rival.cost(rays))
+    and (solution.is_contested or not (rival.cost(rays) - 2.0 <= solution.cost(rays)))
+}
+
 // Of the groups that are about as likely as the best, a settled one wins, and then the one with the
 // earliest bearings, so that a new bearing has to outweigh the old ones to displace them.
+fn choose(rays: [Ray], found: [Solution]) -> Solution? {
+  claim (result is none) == found.is_empty()
+  claim if result is some(chosen) {
+    any solution in found {
+      solution.used == chosen.used and identical(solution.fix, chosen.fix)
+    }
+  }
+
+  claim if result is some(chosen) {
+    every rival in found {
+      if rival.used != chosen.used { holds_up_against(chosen, rival, rays) }
+    }
+  }
+
+  least = try found.map(solution => solution.cost(rays)).min()
+  contenders = found.filter(solution => solution.cost(rays) - close_call <= least)
+  earliest = contenders.max_by(solution => (not solution.has_waverers, solution.used))
+    else panic("the best is a contender")
+  is_contested = found.any(rival => {
+    rival.used != earliest.used and rival.cost(rays) - close_call <= earliest.cost(rays)
+  })
+
+  Solution { ..earliest, is_contested }
+}
+
 pub fn solve(rays: [Ray]) -> Outcome {
   claim (result is :too_few) == (rays.size < 2)
   claim if result is :solved(solution) { follows_the_rules(solution, rays) }
@@ -311,22 +368,25 @@ pub fn solve(rays: [Ray]) -> Outcome {
   claim if rays.size <= 8 and result is :solved(solution) {
     every rival: Solution {
       if follows_the_rules(rival, rays) and rival.used != solution.used {
-        not (solution.cost(rays) > rival.cost(rays) + 2.0)
-          and (solution.is_contested or not (rival.cost(rays) <= solution.cost(rays) + 2.0))
+        holds_up_against(solution, rival, rays)
       }
     }
   }
 
   if rays.size < 2 { return :too_few }
 
-  var found = candidates(rays)
-  if found.is_empty() and rays.size <= max_short_log { found = every_solution(rays) }
-  least = found.map(solution => solution.cost(rays)).min() else return :no_crossing
-  contenders = found.filter(solution => solution.cost(rays) <= least + close_call)
-  earliest = contenders.max_by(solution => (not solution.has_waverers, solution.used))
-    else panic("the best is a contender")
-  :solved(Solution {
-    ..earliest,
-    is_contested: contenders.any(rival => rival.used != earliest.used),
-  })
+  proof plain_fix_follows_the_rules(rays)
+  found = if rays.size <= max_short_log { every_solution(rays) } else { candidates(rays) }
+  chosen = choose(rays, found) else return :no_crossing
+  prove every rival: Solution {
+    if rays.size <= 8 and follows_the_rules(rival, rays) and rival.used != chosen.used {
+      holds_up_against(chosen, rival, rays)
+    }
+  } by {
+    prove any solution in found {
+      solution.used == rival.used and identical(solution.cost(rays), rival.cost(rays))
+    }
+  }
+
+  :solved(chosen)
 }

@@ -7,6 +7,11 @@ fn solution_of(rays: [Ray]) -> Solution {
   solution
 }
 
+// What the search that's kept for longer logs makes of the rays.
+fn searched(rays: [Ray]) -> Solution {
+  choose(rays, candidates(rays)) else panic("the search finds a fix")
+}
+
 // These three cross at (0, 0).
 fn from_south() -> Ray { ray(0.0, -1000.0, 0.0, 2.0) }
 fn from_west() -> Ray { ray(-1000.0, 0.0, 90.0, 2.0) }
@@ -56,12 +61,13 @@ test "bearings from one landmark don't agree just because they meet there" {
 }
 
 test "a fix at a landmark is found though no pair of bearings leads there" {
-  solution = solution_of([
+  rays = [
     ray(695.0, -1300.0, 276.9, 5.0),
     ray(-1004.0, -740.0, 55.2, 4.0),
     ray(-2456.0, 2396.0, 282.4, 2.0),
     ray(2770.0, 1375.0, 238.5, 3.0),
-  ])
+  ]
+  solution = each(solution_of(rays), searched(rays))
   expect solution.used == [true, true, false, true]
   expect (solution.fix.position - vec2(-1004.0, -740.0)).length() < 0.01
 }
@@ -102,8 +108,10 @@ test "in small hunts the search does as well as trying every group" {
     wild_count = rng.below(count / 2 + 1)
     rays = with_wild(edit rng, honest_rays(edit rng, count), wild_count)
     if least_cost(rays) is some(least) {
-      expect solution_of(rays).cost(rays) <= least + 2.0
-      expect not solution_of(rays).has_waverers
+      for solution in [solution_of(rays), searched(rays)] {
+        expect solution.cost(rays) <= least + 2.0
+        expect not solution.has_waverers
+      }
     } else {
       expect solve(rays) is :no_crossing
     }
