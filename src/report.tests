@@ -157,6 +157,14 @@ test "seven bearings that agree aren't set aside for three that meet at a landma
   expect fix_line(lines) == "Fix: 431835 E, 5617786 N, from 7 of 8 bearings"
 }
 
+test "in a longer log, a wild bearing doesn't hide seven that agree on a distant fox" {
+  lines = [
+    "south 282 10", "mill 276 15", "tower 264 15", "church 284 15", "north 202 2",
+    "mast 157 5", "church 284 10", "mill 270 2", "church 277 10",
+  ]
+  expect fix_line(lines) == "Fix: 413223 E, 5621594 N, from 7 of 9 bearings"
+}
+
 test "a fix at a landmark has an ellipse of some width" {
   expect example_fix(["mast 207 2", "tower 351 5", "church 117 3"]).ellipse().semi_minor >= 10.0
 }
