@@ -45,6 +45,18 @@ pub fn repeated_rays(edit rng: random.Rng, teams: Size, count: Size, accuracy: F
   })
 }
 
+// Honest bearings on a fox at (0, 0), from teams in a 6 km square whose middle is up to 12 km from
+// it. So they're mostly all to one side of it, and cross at narrow angles.
+pub fn one_sided_rays(edit rng: random.Rng, count: Size) -> List<Ray> {
+  side = (360.0 * rng.float()).to_radians()
+  middle = vec2(side.sin(), side.cos()) * (12_000.0 * rng.float())
+  List.filled_by(count, _ => {
+    origin = middle + vec2(rng.float() - 0.5, rng.float() - 0.5) * 6000.0
+    accuracy = [2.0, 3.0, 5.0, 10.0, 15.0][rng.below(5)]
+    ray(origin.x, origin.y, degrees_to(origin, vec2(0.0, 0.0)) + accuracy * rng.normal(), accuracy)
+  })
+}
+
 // One honest bearing each from three to six of the example's landmarks, on a fox anywhere in the
 // rectangle that they span. The map is shifted to put the fox at (0, 0).
 pub fn example_rays(edit rng: random.Rng) -> List<Ray> {

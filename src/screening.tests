@@ -1,6 +1,8 @@
 import vectors { vec2 }
 import ./angles
-import ./hunts { degrees_to, ellipses_to, example_rays, honest_rays, ray, repeated_rays }
+import ./hunts {
+  degrees_to, ellipses_to, example_rays, honest_rays, one_sided_rays, ray, repeated_rays,
+}
 
 fn solution_of(rays: [Ray]) -> Solution {
   :solved(solution) = solve(rays) else panic("these rays have a fix")
@@ -116,6 +118,18 @@ test "in small hunts the search does as well as trying every group" {
       expect solve(rays) is :no_crossing
     }
   }
+}
+
+test "with the teams to one side of the fox, the search seldom passes over a much likelier group" {
+  set_time_limit(120s)
+  var rng = random.new(8), missed = 0
+  for _ in 0..4000 {
+    rays = with_wild(edit rng, one_sided_rays(edit rng, 7), 2)
+    least = least_cost(rays) else continue
+    if not candidates(rays).any(solution => solution.cost(rays) <= least + 2.0) { missed += 1 }
+  }
+
+  expect missed <= 4  // It's a search, so it can't be sure of the best group.
 }
 
 test "with wild bearings among the teams, a log is refused only if no group is settled" {
