@@ -55,5 +55,5 @@
   choice with no waverer wins, then the earlier bearings stand, and the log says so.
 - In a log of up to 8 bearings, every choice is tried. A longer one is searched, and the likeliest
   that's found wins.
-- In a log of more than 32 bearings, the search starts from a fixed sample of pairs and landmarks,
-  and not from them all. The same log always gives the same fix.
+- In a log of more than 16 bearings, the search tries a fixed sample of its starts, and not them
+  all. The same log always gives the same fix.

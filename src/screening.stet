@@ -8,7 +8,7 @@
 // Now and then the best group never settles, because a bearing passes while it's out and misses
 // once it's in. Such a bearing *wavers*, and stays out.
 import random
-import ./stansfield { Fix, Ray }
+import ./stansfield { Fix, Point, Ray }
 
 pub const max_miss = 3.0
 const max_cost = max_miss * max_miss
@@ -19,7 +19,8 @@ const least_to_overrule = 3
 // Every pair of bearings is tried as a start while there are at most this many pairs.
 const max_pairs = 500
 
-// So is each bearing's landmark, while there are at most this many bearings.
+// So are the bearings that agree on a place, for up to this many crossings and landmarks.
+const max_crossings = 120
 const max_landmarks = 32
 
 // Every group is tried, with no need for a search, while there are at most this many bearings.
@@ -217,6 +218,20 @@ fn starting_pairs(count: Size) -> List<(Size, Size)> {
   pairs
 }
 
+// Up to `most` of the items, evenly spaced.
+fn sample<T: Copy>(items: [T], most: Size) -> List<T> {
+  count = min(items.size, most)
+  List.filled_by(count, number => items[number * items.size / count])
+}
+
+// Where the pairs cross, and the landmarks, since no pair need cross near a fix that's at one.
+fn likely_places(rays: [Ray], pairs: [(Size, Size)]) -> List<Point> {
+  crossings = sample(pairs, max_crossings)
+    .filter_map(((first, second)) => { stansfield.locate([rays[first], rays[second]])?.position })
+
+  crossings + sample(rays, max_landmarks).map(ray => ray.origin)
+}
+
 // Lower is likelier. A bearing that's set aside costs as much as one that's three sigmas off, and
 // none costs more, or a wild one from inside the ellipse would count against the right group.
 fn cost(rays: [Ray], used: [Bool], fix: Fix) -> F64 {
@@ -253,14 +268,11 @@ fn candidates(rays: [Ray]) -> List<Solution> {
 
   prove if has_plain_fix(rays) { not found.is_empty() }
 
-  // No pair need cross near a fix that's at a landmark, so start from those that agree on one too.
-  // Where that leads away from the landmarks, the choice is left to the pairs.
-  landmarks = min(rays.size, max_landmarks)
-  for number in 0..landmarks {
-    landmark = rays[number * rays.size / landmarks].origin
-    agreeing = rays.map(ray => ray.origin == landmark or ray.misfit(landmark) <= max_cost)
-    solution = settle(rays, agreeing, edit tried) else continue
-    if rays.any(ray => solution.fix.is_near(ray)) { found.push(solution) }
+  // A long ellipse lets in wild bearings, which drag the fix away. So start from the bearings that
+  // agree on a single place too.
+  for place in likely_places(rays, pairs) {
+    agreeing = rays.map(ray => ray.origin == place or ray.misfit(place) <= max_cost)
+    if settle(rays, agreeing, edit tried) is some(solution) { found.push(solution) }
   }
 
   found

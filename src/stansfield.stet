@@ -295,9 +295,6 @@ fn Fix.distance_to(self, point: Point) -> F64 {
 
 pub fn Fix.is_behind(self, ray: Ray) -> Bool { ray.direction.dot(@position - ray.origin) < 0.0 }
 
-// Whether the ray's landmark is within one long half-axis of the fix.
-pub fn Fix.is_near(self, ray: Ray) -> Bool { ray.range(@position) < @ellipse().semi_major }
-
 // How far the ellipse reaches to each side of its middle, across the ray.
 fn Fix.reach(self, ray: Ray) -> F64 { ray.normal().dot(@covariance.times(ray.normal())).sqrt() }
 
