@@ -165,6 +165,11 @@ test "in a longer log, a wild bearing doesn't hide seven that agree on a distant
   expect fix_line(lines) == "Fix: 413223 E, 5621594 N, from 7 of 9 bearings"
 }
 
+test "rough bearings that agree on a distant place give a fix, though no pair crosses there" {
+  expect fix_line(["tower 235 15", "mill 221 2", "mast 192 15"])
+    == "Fix: 427728 E, 5613665 N, from 3 of 3 bearings"
+}
+
 test "a fix at a landmark has an ellipse of some width" {
   expect example_fix(["mast 207 2", "tower 351 5", "church 117 3"]).ellipse().semi_minor >= 10.0
 }
