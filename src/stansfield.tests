@@ -1,5 +1,7 @@
 import random
-import ./hunts { degrees_to, ellipses_to, example_rays, honest_rays, ray, repeated_rays }
+import ./hunts {
+  degrees_to, ellipses_to, example_rays, honest_rays, one_sided_rays, ray, repeated_rays,
+}
 
 fn fix_of(rays: [Ray]) -> Fix { locate(rays) else panic("these rays cross") }
 
@@ -150,6 +152,36 @@ test "with rough bearings from a few landmarks, the search seldom ends in a wors
   // The search is local, so now and then it ends in a valley that's shallower than the fox's.
   expect worse <= 1
   expect refused <= 20  // Teams in a row can give bearings that don't cross.
+}
+
+// The likeliest of many places along each bearing, at these ranges, and just to its sides.
+fn likeliest_along(rays: [Ray], ranges: [F64]) -> Point {
+  var places = List<Point>()
+  for each_ray in rays {
+    for range in ranges {
+      for step in -20..=20 {
+        sight = each_ray.direction + each_ray.normal() * (each_ray.sigma * F64(step) / 10.0)
+        places.push(each_ray.origin + sight * range)
+      }
+    }
+  }
+
+  places.min_by(place => textbook_misfit(rays, place)) else panic("there's a bearing")
+}
+
+test "there's a fix if the likeliest place is well ahead of the teams, and short of the horizon" {
+  var rng = random.new(3), refused = 0, wrongly = 0
+  for _ in 0..30_000 {
+    rays = one_sided_rays(edit rng, 3)
+    if locate(rays) is not none { continue }
+    refused += 1
+    ahead = likeliest_along(rays, [2000.0, 5000.0, 10_000.0, 20_000.0, 50_000.0])
+    elsewhere = likeliest_along(rays, [0.01, 100.0, 500.0, 1e9])
+    if textbook_misfit(rays, ahead) < textbook_misfit(rays, elsewhere) - 0.01 { wrongly += 1 }
+  }
+
+  expect refused >= 300
+  expect wrongly == 0
 }
 
 test "the ellipse holds the fox as often as it should" {
