@@ -46,6 +46,9 @@ const same_misfit = 1e-9
 const max_landmarks = 8
 const hopeless = 25.0
 
+// Before it gives up, it starts from this many times as far off as the teams are apart.
+const far_off = 10.0
+
 pub fn Ray.new(origin: Point, bearing: Bearing, accuracy: Accuracy) -> Ray {
   angle = angles.to_radians(bearing)
   Ray { origin, direction: vec2(angle.sin(), angle.cos()), sigma: angles.to_radians(accuracy) }
@@ -185,6 +188,15 @@ fn beats_the_horizon(rays: [Ray], least: F64) -> Bool {
   least < lower_bound or least < misfit_along(rays, common_direction(rays))
 }
 
+// Rough bearings can agree on a place beyond all of their crossings. Its valley opens onto the
+// horizon, so this walks in from there.
+fn distant_point(rays: [Ray]) -> Point? {
+  base = (try rays.first()).origin
+  width = try rays.map(ray => ray.range(base)).max()
+  point = descend(rays, base + common_direction(rays) * (far_off * width))
+  if beats_the_horizon(rays, misfit(rays, point) + same_misfit) { point } else { none }
+}
+
 // A landmark is the tip of its bearing's valley, and steps can neither end on it nor get round it
 // from behind. So it's tried by itself, and so are two starts out along its bearing.
 fn likeliest_point(rays: [Ray]) -> Point? {
@@ -212,7 +224,7 @@ fn likeliest_point(rays: [Ray]) -> Point? {
     }
   }
 
-  if beats_the_horizon(rays, least) { best } else { none }
+  if beats_the_horizon(rays, least) { best } else { distant_point(rays) }
 }
 
 // The point is at least a centimetre ahead of two teams that stand in different places.
