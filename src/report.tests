@@ -170,6 +170,11 @@ test "rough bearings that agree on a distant place give a fix, though no pair cr
     == "Fix: 427728 E, 5613665 N, from 3 of 3 bearings"
 }
 
+test "bearings that fan out every way don't put the fix off the Earth" {
+  expect fix_line(["mill 66 10", "mast 324 15", "south 40 3", "church 7 15", "church 251 2"])
+    == "No fix: the bearings don't agree on a crossing ahead of two landmarks."
+}
+
 test "a fix at a landmark has an ellipse of some width" {
   expect example_fix(["mast 207 2", "tower 351 5", "church 117 3"]).ellipse().semi_minor >= 10.0
 }
