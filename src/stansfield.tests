@@ -184,6 +184,24 @@ test "there's a fix if the likeliest place is well ahead of the teams, and short
   expect wrongly == 0
 }
 
+test "however wild the bearings, places don't get likelier far beyond the fix" {
+  set_time_limit(120s)
+  var rng = random.new(4), fixes = 0, beaten = 0
+  for _ in 0..50_000 {
+    rays = one_sided_rays(edit rng, 6).map(each_ray => {
+      ray(each_ray.origin.x, each_ray.origin.y, 360.0 * rng.float(), each_ray.sigma.to_degrees())
+    })
+
+    fix = locate(rays) else continue
+    fixes += 1
+    beyond = fix.position.normalize_or_zero() * 1e15
+    if textbook_misfit(rays, beyond) < textbook_misfit(rays, fix.position) { beaten += 1 }
+  }
+
+  expect fixes >= 10_000
+  expect beaten == 0
+}
+
 test "the ellipse holds the fox as often as it should" {
   var rng = random.new(1), within_one = 0, within_three = 0
   for _ in 0..4000 {
