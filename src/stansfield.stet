@@ -34,10 +34,12 @@ const tolerance = 1e-6
 const max_steps = 100
 const max_halvings = 30
 const max_crossings = 16
-const max_guesses = 4
 
 // A place is on an ellipse's edge if it's outside by less than this share of the ellipse's size.
 const on_the_edge = 1e-9
+
+// In radians, this is well under the tenth of a degree that bearings differ by.
+const slight_turn = 1e-6
 
 // Misfits that are closer than this differ only by rounding.
 const same_misfit = 1e-9
@@ -88,20 +90,34 @@ fn lines_of(rays: [Ray]) -> Symmetric {
   lines
 }
 
-// The unit vector with the least `misfit_along`. For the rays that it's ahead of, that's their
-// principal axis, so it's only a matter of guessing which those are.
+// The axis of the rays' lines, pointing the way that the first of them goes.
+fn principal_axis(rays: [Ray]) -> Point? {
+  first = try rays.first()
+  angle = lines_of(rays).major_direction()
+  axis = vec2(angle.sin(), angle.cos())
+  if axis.dot(first.direction) < 0.0 { -axis } else { axis }
+}
+
+// The unit vector with the least `misfit_along`. It's the principal axis of the rays that it's
+// ahead of. Usually that's all of them, and otherwise it's those on one side of some ray's line.
 fn common_direction(rays: [Ray]) -> Point {
   require not rays.is_empty()
 
-  guesses = min(rays.size, max_guesses)
-  axes = List.filled_by(guesses, number => {
-    guess = rays[number * rays.size / guesses].direction
-    angle = lines_of(rays.filter(ray => ray.direction.dot(guess) > 0.0)).major_direction()
-    axis = vec2(angle.sin(), angle.cos())
-    if axis.dot(guess) < 0.0 { -axis } else { axis }
-  })
+  if principal_axis(rays) is some(axis) and rays.all(ray => ray.direction.dot(axis) > 0.0) {
+    return axis
+  }
 
-  axes.min_by(axis => misfit_along(rays, axis)) else panic("there's a guess")
+  var axes = List<Point>()
+  for edge in rays {
+    across = edge.normal() + edge.direction * slight_turn
+    for side in [across, -across] {
+      if principal_axis(rays.filter(ray => ray.direction.dot(side) > 0.0)) is some(axis) {
+        axes.push(axis)
+      }
+    }
+  }
+
+  axes.min_by(axis => misfit_along(rays, axis)) else panic("a ray is on one side of any line")
 }
 
 // Stansfield's closed form, for when the ranges aren't known yet and are taken to be equal.
@@ -183,9 +199,12 @@ fn nearest_landmarks(rays: [Ray], point: Point) -> List<Point> {
 }
 
 // If the rays fan out, places get likelier the further off they are, and none is the likeliest.
-fn beats_the_horizon(rays: [Ray], least: F64) -> Bool {
+fn beats_the_horizon(rays: [Ray], point: Point) -> Bool {
+  require not rays.is_empty()
+
+  to_beat = misfit(rays, point) + same_misfit
   (_, lower_bound) = lines_of(rays).eigenvalues()
-  least < lower_bound or least < misfit_along(rays, common_direction(rays))
+  to_beat < lower_bound or to_beat < misfit_along(rays, common_direction(rays))
 }
 
 // Rough bearings can agree on a place beyond all of their crossings. Its valley opens onto the
@@ -194,7 +213,7 @@ fn distant_point(rays: [Ray]) -> Point? {
   base = (try rays.first()).origin
   width = try rays.map(ray => ray.range(base)).max()
   point = descend(rays, base + common_direction(rays) * (far_off * width))
-  if beats_the_horizon(rays, misfit(rays, point) + same_misfit) { point } else { none }
+  if beats_the_horizon(rays, point) { point } else { none }
 }
 
 // A landmark is the tip of its bearing's valley, and steps can neither end on it nor get round it
@@ -224,7 +243,7 @@ fn likeliest_point(rays: [Ray]) -> Point? {
     }
   }
 
-  if beats_the_horizon(rays, least) { best } else { distant_point(rays) }
+  if beats_the_horizon(rays, best) { best } else { distant_point(rays) }
 }
 
 // The point is at least a centimetre ahead of two teams that stand in different places.
