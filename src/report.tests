@@ -175,6 +175,15 @@ test "bearings that fan out every way don't put the fix off the Earth" {
     == "No fix: the bearings don't agree on a crossing ahead of two landmarks."
 }
 
+test "a sharp team at the fix can keep calling in, and the fix stays" {
+  var book = Logbook(landmarks.parse("name,east,north\nA,0,0\nB,-8000,-8000\nC,8000,-8000"))
+  for line in ["b 50 15", "c 310 15"] { book.enter(calls.parse(line)) }
+  for count in 3..=10 {
+    book.enter(calls.parse("a 0 0.1"))
+    expect status(book).lines()[0] == "Fix: 0 E, 0 N, from {count} of {count} bearings"
+  }
+}
+
 test "a fix at a landmark has an ellipse of some width" {
   expect example_fix(["mast 207 2", "tower 351 5", "church 117 3"]).ellipse().semi_minor >= 10.0
 }
