@@ -76,6 +76,23 @@ test "the fix is the landmark if the others cross behind its team, however many 
   expect fix_of(rays).position.length() < 0.01
 }
 
+test "a fix at a landmark stands on a map of any size, with teams of any accuracy" (
+  sharp: Accuracy,
+  calls: u8,
+) {
+  range = each(100.0, 5000.0, 200_000.0, 1e7)
+  rough = each(1.0, 15.0, 60.0)
+  var rays: List<Ray> = [ray(-range, -range, 45.1, rough), ray(range, -range, 314.9, rough)]
+  rays.append(List.filled(Int(calls) + 1, Ray(Point.zero(), 0, sharp)))
+  fix = locate(rays) else panic("the bearings meet at the landmark")
+  expect fix.position.length() < 0.01
+
+  // The team tells nothing of how far ahead the fox is, so that comes from the other two. At 60°,
+  // they're within two long half-axes, and count as that far off.
+  along = range.hypot(range) * rough.to_radians() * max(2.0 * rough.to_radians(), 1.0)
+  expect fix.ellipse().semi_major.is_near(along, along * 0.001)
+}
+
 test "bearings that fan out give no fix, though two of them point toward the third's landmark" {
   rays = [ray(-500.0, 0.0, 355.0, 15.0), ray(500.0, 0.0, 5.0, 15.0), ray(0.0, 3000.0, 0.0, 15.0)]
   expect locate(rays) is none
