@@ -52,9 +52,10 @@ is, and doesn't narrow the ellipse of a fix there. The likeliest place may then 
 itself, which is printed like any other fix.
 
 The fox may be further from a team than the fix is. So the ellipse is worked out twice. The first
-time takes each team's range to the fix, or a metre if that's more. **The second time, no team
-counts as nearer than two long half-axes of the first ellipse.** That's the one that's printed, and
-that bearings are judged against. If every team is further off than that, the two are the same.
+time takes each team's range to the fix, but at least a metre, or more if rounding calls for it.
+**The second time, no team counts as nearer than two long half-axes of the first ellipse.** That's
+the one that's printed, and that bearings are judged against. If every team is further off than
+that, the two are the same.
 
 These figures are from 100,000 simulated hunts, with the fox anywhere among the example landmarks,
 and one honest bearing of ±2° to ±15° from each of three to six teams.

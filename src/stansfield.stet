@@ -289,9 +289,16 @@ pub fn locate(rays: [Ray]) -> Fix? {
   position = try likeliest_point(rays)
   if not is_ahead_of_two_places(rays, position) { return none }
 
-  // Any nearer than a metre, a team would drown the others in rounding error.
-  draft = try fix_at(rays, position, 1.0)
-  fix_at(rays, position, least_half_axes * draft.ellipse().semi_major)
+  // Any nearer than a metre, a team would drown the others in rounding error. A sharp one can even
+  // so, and then it counts as ten times as far off, until it's no nearer than the rest.
+  furthest = try rays.map(ray => ray.range(position)).max()
+  var nearest = 1.0, draft = fix_at(rays, position, nearest)
+  while draft is none and nearest < furthest {
+    nearest *= 10.0
+    draft = fix_at(rays, position, nearest)
+  }
+
+  fix_at(rays, position, least_half_axes * (try draft).ellipse().semi_major)
 }
 
 pub fn Fix.ellipse(self) -> Ellipse {
