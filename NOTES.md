@@ -2,13 +2,29 @@
 
 ## Open questions about the spec
 
-- **What if bearings meet well ahead of every team, but somewhere at or near a landmark is
-  likelier?** Then "the likeliest place" and "the same fix as before, far from the teams" can't
-  both hold. We give the likeliest, by rule 6. That happens in about one simulated hunt in 20,000.
+The examples use example/landmarks.csv.
+
 - **What if a bearing passes while it's out, and once it's in, spoils the fix without missing it?**
-  It may leave no crossing, or push out another that does the same to it. By rule 9 it doesn't
-  waver, so by rule 3 it can't stay out. We drop that choice of bearings, and give the next
-  likeliest, or no fix if there's none.
+  It may leave no crossing, or push out others. By rule 9 it doesn't waver, so by rule 3 it can't
+  stay out. We drop that choice of bearings, and give the next likeliest, or no fix if there's none.
+  That can be a wrong fix with no warning. `tower 145 10`, `mast 154 10`, `north 141 5` and
+  `south 148 15` agree on a distant fox. Add a wild `church 36 3`, and the fix is ±157 m, from 2 of
+  5. We could count such a bearing as wavering.
+- **Should a bearing that points away be set aside, even if its landmark is inside the ellipse?** By
+  rule 3 it passes, so we use it, and it can draw the fix onto its landmark. `tower 137 15`,
+  `north 136 15`, `church 136 15`, `tower 114 15` and a wild `mill 39 3` give Old Mill, from 5 of 5.
+  Between them, these two questions rule out a much likelier choice in about 1 in 70 logs of eight
+  bearings, a quarter of them wild, with the fox a few hundred metres from a team. With it anywhere
+  among the teams, it's 1 in 800.
+- **Is there a fix too poor to print?** We print any. `tower 0 2` and `south 359.9 2` give one
+  970 km away, with an ellipse of ±1,557,000 km. We could refuse an ellipse over some size.
+- **What if the accuracy is left off after a name that ends in a number?** `Junction 14 95` reads as
+  a bearing of 14° ±95° from "Junction", and is logged if that picks one landmark. We could refuse a
+  line that's a whole name and one number, but then "junction" could never call in 14°.
+- **What if bearings meet well ahead of every team, but a landmark is likelier, or some of them are
+  likelier without the rest?** Then "the likeliest place" and "the same fix as before, far from the
+  teams" can't both hold. We give the likeliest, by rule 6. With honest bearings, that happens in
+  about one simulated hunt in 10,000.
 
 ## Rules that must always hold
 

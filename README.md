@@ -41,7 +41,9 @@ deviation in degrees.
 - Tab completes a name, Up and Ctrl-R recall earlier lines, `undo` takes back the last bearing, and
   Ctrl-D ends. Nothing is saved.
 - If the accuracies are honest, the transmitter is inside the ellipse about 39% of the time, and
-  inside one three times as wide 99% of the time. Near a landmark, the figures are as below.
+  inside one three times as wide 99% of the time. That takes several teams round the fox. With only
+  two or three, all to one side of it, the 99% is about 94%. Near a landmark, the figures are as
+  below.
 - Lines can also be piped in. The exit code is then 1 if any line was refused. It's 2 if the
   landmarks or the input can't be read.
 
@@ -72,7 +74,7 @@ it in about 8 in 10 of the hunts that would be in the first row.
 
 **Entering**
 
-- An angle is rounded to the nearest tenth of a degree, with a half going away from zero, and
+- A bearing is rounded to the nearest tenth of a degree, with a half going away from zero, and
   brought into 0.0° to 359.9°. Reading the name and the angles from the typed line is only tested.
 - Every logged bearing is from a landmark in the loaded list.
 - The log never guesses: a landmark is picked just when its name fits, and every other name fits
@@ -92,13 +94,14 @@ These are checked on every entry, and it's proved that no fix is found without t
 
 It's also proved that the search doesn't give up too soon:
 
-- In a log of up to 8 bearings, there's no fix only if no choice of them keeps the rules above. No
-  other such choice is much likelier than the one that's given, and if one is about as likely, the
-  log says "Close call".
+- In a log of up to 8 bearings, there's a fix if any choice of them keeps the rules above. No such
+  choice is much likelier than the one that's given. If another is about as likely, the log says
+  "Close call".
 - In a log of up to 32, there's a fix if two bearings give one that both pass and the rest miss.
 - In any log, there's a fix if all of the bearings together give one that they all pass.
 
-In a log of more than 8, the search can still miss a likelier choice, or the only one.
+In a log of more than 8, the search can still miss a likelier choice, or the only one. With a
+quarter of nine bearings wild, it did in about 1 simulated hunt in 2,000.
 
 **The report**
 
