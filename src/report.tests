@@ -135,6 +135,48 @@ test "a bearing that points away from a long ellipse beside its team is set asid
     """
 }
 
+// The report has a fix within this many metres of the place, from these bearings.
+fn is_fix_near(text: Str, place: (F64, F64), metres: F64, from: Str) -> Bool {
+  line = text.lines()[0]
+  numbers_in(line) is [east, north, _, _]
+    and (east - place.0).hypot(north - place.1) <= metres
+    and line.ends_with("from {from} bearings")
+}
+
+// The lines after the fix and its ellipse.
+fn remarks(text: Str) -> Text { text.lines()[2..].join("\n") }
+
+const points_away = "points away from the fix, so ask the team to check it"
+
+test "a reversed bearing is set aside though it passes the ellipse, and the fix stays" {
+  lines = ["north 129 15", "mill 105 10", "mill 121 5", "north 110 2", "mill 301 2"]
+  text = status(example_log(lines))
+  expect is_fix_near(text, (440_044.0, 5_618_620.0), 2.0, "4 of 5")
+  expect text.contains("±6090 m along") and text.contains("±327 m across")
+  expect remarks(text) == "Set aside: #5 Old Mill 301.0° ±2.0° {points_away}"
+}
+
+test "a bearing that points away doesn't draw the fix onto its landmark" {
+  text = status(example_log([
+    "south 300 15", "south 307 5", "tower 98 15", "north 157 5", "church 110 2", "tower 226 10",
+  ]))
+  expect is_fix_near(text, (431_536.0, 5_618_400.0), 2.0, "5 of 6")
+  expect remarks(text) == "Set aside: #6 Water Tower 226.0° ±10.0° {points_away}"
+}
+
+test "nor does it draw a distant fix there" {
+  lines = ["tower 137 15", "north 136 15", "church 136 15", "tower 114 15", "mill 39 3"]
+  text = status(example_log(lines))
+  expect text.lines()[0] == fix_line(lines[..4]).replace("4 of 4", "4 of 5")
+  expect remarks(text) == "Set aside: #5 Old Mill 39.0° ±3.0° {points_away}"
+}
+
+test "two others are enough to set aside a bearing that points away" {
+  text = status(example_log(["south 330 5", "south 149 15", "mill 278 15"]))
+  expect is_fix_near(text, (429_985.0, 5_622_149.0), 2.0, "2 of 3")
+  expect remarks(text) == "Set aside: #2 South Car Park 149.0° ±15.0° {points_away}"
+}
+
 test "a landmark that only one other place points toward is no fix" {
   expect fix_line(["tower 22.5 2", "north 312.5 3"])
     == "No fix: the bearings don't agree on a crossing ahead of two landmarks."
