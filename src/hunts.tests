@@ -14,6 +14,12 @@ pub fn degrees_to(from: Point, to: Point) -> F64 {
   (to.x - from.x).atan2(to.y - from.y).to_degrees()
 }
 
+// Whether the bearing points away from the fix, from the angles alone.
+pub fn is_facing_away(line: Ray, fix: Fix) -> Bool {
+  error = degrees_to(line.origin, fix.position) - degrees_to(Point.zero(), line.direction)
+  90.0001 < error.floor_mod(360.0) < 269.9999 and (fix.position - line.origin).length() >= 0.01
+}
+
 // How many times its size the fix's ellipse would have to be to hold the place.
 pub fn ellipses_to(fix: Fix, place: Point) -> F64 {
   ellipse = fix.ellipse()

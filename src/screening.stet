@@ -39,6 +39,12 @@ pub type Outcome = solved(Solution) | too_few | no_crossing
 
 pub spec fn passes(fix: Fix, ray: Ray) -> Bool { not (fix.miss(ray) > 3.0) }
 
+// The fix is more than 90° off the bearing, by more than rounding, and isn't at its landmark.
+pub spec fn points_away(fix: Fix, ray: Ray) -> Bool {
+  sight = fix.position - ray.origin
+  ray.direction.dot(sight) < -1e-6 * sight.length() and sight.length() >= 0.01
+}
+
 pub spec fn used_rays(rays: [Ray], used: [Bool]) -> [Ray] {
   range_list(0, min(rays.size, used.size)).filter(index => used[index]).map(index => rays[index])
 }
@@ -370,6 +376,13 @@ pub fn solve(rays: [Ray]) -> Outcome {
   claim (result is :too_few) == (rays.size < 2)
   claim if result is :solved(solution) { follows_the_rules(solution, rays) }
   claim if has_plain_fix(rays) { result is :solved(_) }
+
+  // No fix uses a bearing that points away from it.
+  claim if result is :solved(solution) {
+    every index, ray in rays {
+      if solution.used[index] { not points_away(solution.fix, ray) }
+    }
+  }
 
   // A short log is refused only if no choice of its bearings follows the rules.
   claim if rays.size <= 8 and result is not :solved(_) {

@@ -1,7 +1,8 @@
 import vectors { vec2 }
 import ./angles
 import ./hunts {
-  degrees_to, ellipses_to, example_rays, honest_rays, one_sided_rays, ray, repeated_rays,
+  degrees_to, ellipses_to, example_rays, honest_rays, is_facing_away, one_sided_rays, ray,
+  repeated_rays,
 }
 
 fn solution_of(rays: [Ray]) -> Solution {
@@ -142,6 +143,23 @@ test "with wild bearings among the teams, a log is refused only if no group is s
   }
 
   expect refused >= 300
+}
+
+test "with some bearings reversed, no fix uses one that's over 90° off, in a short log or a long" {
+  count = each(3, 5, 12)
+  var rng = random.new(9), fixes = 0, pointing_away = 0
+  for _ in 0..1000 {
+    rays = one_sided_rays(edit rng, count).map(honest => {
+      if rng.below(4) == 0 { Ray { ..honest, direction: -honest.direction } } else { honest }
+    })
+
+    :solved(solution) = solve(rays) else continue
+    fixes += 1
+    pointing_away += members(rays, solution.used).count(used => is_facing_away(used, solution.fix))
+  }
+
+  expect fixes >= 500
+  expect pointing_away == 0
 }
 
 test "honest bearings are seldom set aside" {
