@@ -10,12 +10,6 @@ The examples use example/landmarks.csv.
   That can be a wrong fix with no warning. `tower 145 10`, `mast 154 10`, `north 141 5` and
   `south 148 15` agree on a distant fox. Add a wild `church 36 3`, and the fix is ±157 m, from 2 of
   5. We could count such a bearing as wavering.
-- **Should a bearing that points away be set aside, even if its landmark is inside the ellipse?** By
-  rule 3 it passes, so we use it, and it can draw the fix onto its landmark. `tower 137 15`,
-  `north 136 15`, `church 136 15`, `tower 114 15` and a wild `mill 39 3` give Old Mill, from 5 of 5.
-  Between them, these two questions rule out a much likelier choice in about 1 in 70 logs of eight
-  bearings, a quarter of them wild, with the fox a few hundred metres from a team. With it anywhere
-  among the teams, it's 1 in 800.
 - **Is there a fix too poor to print?** We print any. `tower 0 2` and `south 359.9 2` give one
   970 km away, with an ellipse of ±1,557,000 km. We could refuse an ellipse over some size.
 - **What if the accuracy is left off after a name that ends in a number?** `Junction 14 95` reads as
@@ -33,9 +27,9 @@ The examples use example/landmarks.csv.
 2. Every bearing is from a landmark in my list, and the log never guesses between landmarks that
    fit what I typed equally well.
 3. A bearing is set aside when its line passes more than three standard deviations outside the
-   ellipse that I'm shown. No other is, unless I'm told that it wavers. The miss is measured from
-   the edge of the 1σ ellipse, in the bearing's own deviations: the team's accuracy times its range
-   to the fix.
+   ellipse that I'm shown. No other is, unless it points away or wavers, and I'm told which. The
+   miss is measured from the edge of the 1σ ellipse, in the bearing's own deviations: the team's
+   accuracy times its range to the fix.
 4. A bearing that's set aside has no part in the fix.
 5. I never get a fix from fewer than two bearings.
 6. The fix is the likeliest place for the transmitter, and its ellipse is an honest measure of how
@@ -49,6 +43,9 @@ The examples use example/landmarks.csv.
     on the line back there.
 11. Places are metres east and north on a flat map grid, and bearings are clockwise from grid north.
     Nothing corrects for magnetic north.
+12. No fix uses a bearing that *points away* from it: the fix is more than 90° off it, and isn't at
+    its landmark. Such a bearing is set aside even if it passes the ellipse, and two others are
+    enough for that. It isn't a waverer.
 
 ## Other rules that a user would notice
 
@@ -64,6 +61,7 @@ The examples use example/landmarks.csv.
 - A fix also needs bearings that point toward it from two different places. It may be a landmark,
   and then it needs two others. There's none from bearings that are parallel, all come from one
   landmark, or fan out so that places get likelier the further off they are.
+- A fix is at a landmark if it's within a centimetre of it.
 - Bearings from one landmark disagree as much at the landmark as they do just beside it, so a team
   that calls in often doesn't draw the fix onto itself.
 - While there's no fix, there's no ellipse, and nothing is listed as set aside.

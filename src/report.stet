@@ -27,14 +27,19 @@ fn ellipse(shape: Ellipse) -> Text {
 }
 
 fn reason(fix: Fix, ray: Ray) -> Text {
-  // A bearing is said to waver if it passes, and otherwise to miss.
-  claim if screening.passes(fix, ray) {
-    result.starts_with("wavers: ")
-  } else {
-    result.starts_with(if fix.is_behind(ray) { "points away " } else { "misses " })
-  }
+  // A bearing is said to miss or to point away just when it does, and otherwise to waver.
+  claim result.starts_with(match (screening.passes(fix, ray), screening.points_away(fix, ray)) {
+    (true, false) => "wavers: "
+    (true, true) => "points away from the fix, so ask "
+    (false, true) => "points away from the fix, and misses "
+    (false, false) => "misses "
+  })
 
   if not (fix.miss(ray) > screening.max_miss) {
+    if fix.is_behind(ray) {
+      return "points away from the fix, so ask the team to check it"
+    }
+
     return "wavers: it passes this ellipse, but goes over the limit as the fix is reworked"
   }
 

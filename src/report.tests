@@ -1,7 +1,7 @@
 import random
 import vectors { vec2 }
 import ./calls
-import ./hunts { degrees_to, ellipses_to }
+import ./hunts { degrees_to, ellipses_to, is_facing_away }
 import ./landmarks
 
 // These all look at (0, 0) on the bearings 0°, 90°, 225° and 180°.
@@ -82,9 +82,10 @@ test "one bearing that wavers doesn't keep out another that would pass once it's
     "tower 280 15", "church 280 3", "church 291 15",
   ])
   expect status(book) == """
-    Fix: 428700 E, 5619600 N, from 6 of 7 bearings
+    Fix: 428700 E, 5619600 N, from 5 of 7 bearings
     Ellipse (1σ): ±2115 m along 102°/282°, ±181 m across
     Set aside: #2 North Car Park 181.0° ±5.0° wavers: it passes this ellipse, but goes over the limit as the fix is reworked
+    Set aside: #4 South Car Park 52.0° ±15.0° {points_away}
     """
 }
 
@@ -177,6 +178,18 @@ test "two others are enough to set aside a bearing that points away" {
   expect remarks(text) == "Set aside: #2 South Car Park 149.0° ±15.0° {points_away}"
 }
 
+test "a bearing that's just 90° off the fix doesn't point away, and one a tenth further does" {
+  lines = ["south 0 2", "west 90 1"]
+  expect remarks(status_after([lines[0], lines[1], "north {each(90, 270)} 40"]))
+    == "Set aside: none"
+  expect status_after([lines[0], lines[1], "north {each(89.9, 270.1)} 40"]).ends_with(points_away)
+}
+
+test "no bearing points away from a fix at its own landmark" {
+  expect fix_line(["mill 198 15", "north 154 15", "south 352 2", "south 172 60"])
+    == "Fix: 432900 E, 5617100 N, from 4 of 4 bearings"
+}
+
 test "a landmark that only one other place points toward is no fix" {
   expect fix_line(["tower 22.5 2", "north 312.5 3"])
     == "No fix: the bearings don't agree on a crossing ahead of two landmarks."
@@ -191,12 +204,12 @@ test "three bearings that agree give a fix, though no start of the search leads 
     == "Fix: 433800 E, 5623400 N, from 3 of 4 bearings"
 }
 
-test "seven bearings that agree aren't set aside for three that meet at a landmark" {
+test "six bearings that agree aren't set aside for three that meet at a landmark" {
   lines = [
     "north 143 15", "south 305 5", "church 178 15", "tower 192 2",
     "tower 291 10", "tower 122 15", "tower 144 10", "tower 134 3",
   ]
-  expect fix_line(lines) == "Fix: 431835 E, 5617786 N, from 7 of 8 bearings"
+  expect fix_line(lines) == "Fix: 431835 E, 5617786 N, from 6 of 8 bearings"
 }
 
 test "in a longer log, a wild bearing doesn't hide seven that agree on a distant fox" {
@@ -213,8 +226,11 @@ test "rough bearings that agree on a distant place give a fix, though no pair cr
 }
 
 test "bearings that fan out every way don't put the fix off the Earth" {
-  expect fix_line(["mill 66 10", "mast 324 15", "south 40 3", "church 7 15", "church 251 2"])
-    == "No fix: the bearings don't agree on a crossing ahead of two landmarks."
+  book = example_log(["mill 66 10", "mast 324 15", "south 40 3", "church 7 15", "church 251 2"])
+  expect stansfield.locate(book.entries.map(logged => book.ray(logged))) is none
+
+  // #2 and #4 cross, and each of the others misses or points away.
+  expect status(book).lines()[0] == "Fix: 429836 E, 5628855 N, from 2 of 5 bearings"
 }
 
 test "a sharp team at the fix can keep calling in, and the fix stays" {
@@ -302,13 +318,15 @@ test "the printed numbers are the solution's, but for rounding" {
 
     for index, each_entry in book.entries {
       miss = fix.miss(book.ray(each_entry))
+      is_away = is_facing_away(book.ray(each_entry), fix)
       line = set_aside.first_where(each_line => each_line.contains("#{index + 1} ")) else {
-        expect miss <= 3.0
+        expect miss <= 3.0 and not is_away
         continue
       }
 
+      expect line.contains(" points away ") == is_away
       if miss <= 3.0 {
-        expect line.contains(" wavers: ")
+        expect if is_away { line.ends_with(points_away) } else { line.contains(" wavers: ") }
         continue
       }
 

@@ -3,7 +3,7 @@
 // The rule is circular: the ellipse decides which bearings are used, and they decide the ellipse.
 // So this looks for a group that's *settled*, meaning that its own ellipse keeps all of it and none
 // of the rest. Dropping the worst bearing each time isn't enough, since one wild bearing can drag
-// the fix so far that a good one looks worst.
+// the fix so far that a good one looks worst. No ellipse keeps a bearing that points away from it.
 //
 // Now and then the best group never settles, because a bearing passes while it's out and misses
 // once it's in. Such a bearing *wavers*, and stays out.
@@ -45,6 +45,8 @@ pub spec fn points_away(fix: Fix, ray: Ray) -> Bool {
   ray.direction.dot(sight) < -1e-6 * sight.length() and sight.length() >= 0.01
 }
 
+pub spec fn agrees(fix: Fix, ray: Ray) -> Bool { passes(fix, ray) and not points_away(fix, ray) }
+
 pub spec fn used_rays(rays: [Ray], used: [Bool]) -> [Ray] {
   range_list(0, min(rays.size, used.size)).filter(index => used[index]).map(index => rays[index])
 }
@@ -58,13 +60,13 @@ pub spec fn misses_once_in(rays: [Ray], used: [Bool], index: Int) -> Bool {
 
 pub spec fn follows_the_rules(solution: Solution, rays: [Ray]) -> Bool {
   solution.used.size == rays.size
-    // A bearing that misses this fix's ellipse by over three sigmas is set aside.
+    // A bearing that misses this fix's ellipse by over three sigmas, or points away, is set aside.
     and (every index in 0..rays.size {
-      if solution.used[index] { passes(solution.fix, rays[index]) }
+      if solution.used[index] { agrees(solution.fix, rays[index]) }
     })
     // No other is, unless that very bearing wavers, and three or more others agree.
     and (every index in 0..rays.size {
-      if not solution.used[index] and passes(solution.fix, rays[index]) {
+      if not solution.used[index] and agrees(solution.fix, rays[index]) {
         misses_once_in(rays, solution.used, index) and solution.used.count(is_used => is_used) >= 3
       }
     })
@@ -76,14 +78,14 @@ pub spec fn follows_the_rules(solution: Solution, rays: [Ray]) -> Bool {
 // The group gives a fix, whose ellipse keeps all of the group and none of the rest.
 pub spec fn is_settled(rays: [Ray], used: [Bool]) -> Bool {
   stansfield.locate(used_rays(rays, used)) is some(fix)
-    and used == rays.map(ray => passes(fix, ray))
+    and used == rays.map(ray => agrees(fix, ray))
 }
 
 pub spec fn just_two(count: Int, first: Int, second: Int) -> [Bool] {
   range_list(0, count).map(index => index == first or index == second)
 }
 
-// All of the bearings agree, or in a log of up to 32, two agree and the rest miss their ellipse.
+// All of the bearings agree, or in a log of up to 32, two agree and the rest disagree with them.
 pub spec fn has_plain_fix(rays: [Ray]) -> Bool {
   is_settled(rays, rays.map(_ => true))
     or rays.size <= 32 and any second in 0..rays.size {
@@ -124,7 +126,7 @@ fn members(rays: [Ray], group: [Bool]) -> List<Ray> {
 }
 
 fn kept_by(fix: Fix, rays: [Ray]) -> Group {
-  rays.map(ray => not fix.misses_by_over(ray, max_miss))
+  rays.map(ray => not fix.misses_by_over(ray, max_miss) and not fix.is_behind(ray))
 }
 
 fn would_miss(rays: [Ray], used: Group, index: Size) -> Bool {
@@ -136,7 +138,7 @@ fn would_miss(rays: [Ray], used: Group, index: Size) -> Bool {
   stansfield.locate(members(rays, group)) is some(fix) and fix.miss(rays[index]) > max_miss
 }
 
-// The first bearing that's out of the group for no reason: it passes, and it doesn't waver.
+// The first bearing that's out of the group for no reason: it agrees, and it doesn't waver.
 fn first_wronged(rays: [Ray], used: Group, kept: Group) -> Size? {
   require used.size == rays.size, kept.size == rays.size
   claim if result is some(index) {

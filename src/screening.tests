@@ -87,6 +87,10 @@ fn with_wild(edit rng: random.Rng, take rays: List<Ray>, count: Size) -> List<Ra
   rays
 }
 
+fn is_in_line(line: Ray, fix: Fix) -> Bool {
+  fix.miss(line) <= 3.0 and not is_facing_away(line, fix)
+}
+
 // The least cost of any settled group, from trying every group.
 fn least_cost(rays: [Ray]) -> F64? {
   var costs = List<F64>()
@@ -95,7 +99,7 @@ fn least_cost(rays: [Ray]) -> F64? {
     group = indexes.filter(index => (bits >> index) % 2 == 1)
     used = group.map(index => rays[index])
     fix = stansfield.locate(used) else continue
-    if indexes.filter(index => fix.miss(rays[index]) <= 3.0) == group {
+    if indexes.filter(index => is_in_line(rays[index], fix)) == group {
       misfit = used.sum(each_ray => min(each_ray.misfit(fix.position), 9.0))
       costs.push(misfit + 9.0 * F64(rays.size - used.size))
     }

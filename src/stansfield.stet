@@ -331,7 +331,12 @@ fn Fix.distance_to(self, point: Point) -> F64 {
   t * offset.over(vec2(larger + t, smaller + t)).length()
 }
 
-pub fn Fix.is_behind(self, ray: Ray) -> Bool { ray.direction.dot(@position - ray.origin) < 0.0 }
+// The ray points away from the fix. One that's just 90° off doesn't, whichever way it's rounded.
+pub fn Fix.is_behind(self, ray: Ray) -> Bool {
+  ahead = ray.direction.dot(@position - ray.origin)
+  range = ray.range(@position)
+  ahead < -slight_turn * range and range >= least_range
+}
 
 // How far the ellipse reaches to each side of its middle, across the ray.
 fn Fix.reach(self, ray: Ray) -> F64 { ray.normal().dot(@covariance.times(ray.normal())).sqrt() }
