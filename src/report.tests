@@ -190,6 +190,34 @@ test "no bearing points away from a fix at its own landmark" {
     == "Fix: 432900 E, 5617100 N, from 4 of 4 bearings"
 }
 
+const wavers = "wavers: it passes this ellipse, but spoils the fix once it's let in"
+const distant_fox: List<Text> = ["tower 145 10", "mast 154 10", "north 141 5", "south 148 15"]
+
+fn status_with(agreeing: [Text], last: Str) -> Text {
+  var book = example_log(agreeing.map(line => line[..]))
+  book.enter(calls.parse(last))
+  status(book)
+}
+
+test "one wild bearing doesn't overrule four that agree" {
+  (degrees, why) = each((56, wavers), (36, points_away))
+  text = status_with(distant_fox, "church {degrees} 3")
+  expect is_fix_near(text, (447_665.0, 5_598_286.0), 50.0, "4 of 5")
+  expect remarks(text) == "Set aside: #5 St Anne's Church {degrees}.0° ±3.0° {why}"
+}
+
+test "nor does it overrule eight, in a log that's searched" {
+  text = status_with(distant_fox + distant_fox, "church 56 3")
+  expect is_fix_near(text, (447_665.0, 5_598_286.0), 50.0, "8 of 9")
+  expect remarks(text) == "Set aside: #9 St Anne's Church 56.0° ±3.0° {wavers}"
+}
+
+test "a bearing that would spoil the fix of three others doesn't leave the log with none" {
+  text = status(example_log(["mill 242 5", "south 32 15", "mill 250 3", "south 13 15"]))
+  expect is_fix_near(text, (433_845.0, 5_621_193.0), 2.0, "3 of 4")
+  expect remarks(text) == "Set aside: #2 South Car Park 32.0° ±15.0° {wavers}"
+}
+
 test "a landmark that only one other place points toward is no fix" {
   expect fix_line(["tower 22.5 2", "north 312.5 3"])
     == "No fix: the bearings don't agree on a crossing ahead of two landmarks."
