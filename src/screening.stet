@@ -51,11 +51,17 @@ pub spec fn used_rays(rays: [Ray], used: [Bool]) -> [Ray] {
   range_list(0, min(rays.size, used.size)).filter(index => used[index]).map(index => rays[index])
 }
 
-// The bearing would miss the ellipse if it were used along with the others.
-pub spec fn misses_once_in(rays: [Ray], used: [Bool], index: Int) -> Bool {
-  0 <= index < min(rays.size, used.size)
-    and stansfield.locate(used_rays(rays, used.with_item_at(index, true))) is some(fix)
-    and not passes(fix, rays[index])
+// The group gives a fix, and none of the group misses it or points away.
+pub spec fn is_sound(rays: [Ray], used: [Bool]) -> Bool {
+  stansfield.locate(used_rays(rays, used)) is some(fix)
+    and every index in 0..min(rays.size, used.size) {
+      if used[index] { agrees(fix, rays[index]) }
+    }
+}
+
+// If the bearing were used along with the others, they'd no longer be sound.
+pub spec fn spoils_once_in(rays: [Ray], used: [Bool], index: Int) -> Bool {
+  0 <= index < min(rays.size, used.size) and not is_sound(rays, used.with_item_at(index, true))
 }
 
 pub spec fn follows_the_rules(solution: Solution, rays: [Ray]) -> Bool {
@@ -67,7 +73,7 @@ pub spec fn follows_the_rules(solution: Solution, rays: [Ray]) -> Bool {
     // No other is, unless that very bearing wavers, and three or more others agree.
     and (every index in 0..rays.size {
       if not solution.used[index] and agrees(solution.fix, rays[index]) {
-        misses_once_in(rays, solution.used, index) and solution.used.count(is_used => is_used) >= 3
+        spoils_once_in(rays, solution.used, index) and solution.used.count(is_used => is_used) >= 3
       }
     })
     // The fix is what the rest give by themselves, and there are at least two of them.
@@ -131,7 +137,7 @@ fn kept_by(fix: Fix, rays: [Ray]) -> Group {
 
 fn would_miss(rays: [Ray], used: Group, index: Size) -> Bool {
   require index < used.size, used.size == rays.size
-  claim result == misses_once_in(rays, used, index)
+  claim result == spoils_once_in(rays, used, index)
 
   var group = copy used
   group[index] = true
@@ -142,10 +148,10 @@ fn would_miss(rays: [Ray], used: Group, index: Size) -> Bool {
 fn first_wronged(rays: [Ray], used: Group, kept: Group) -> Size? {
   require used.size == rays.size, kept.size == rays.size
   claim if result is some(index) {
-    index < rays.size and kept[index] and not used[index] and not misses_once_in(rays, used, index)
+    index < rays.size and kept[index] and not used[index] and not spoils_once_in(rays, used, index)
   } else {
     every index in 0..rays.size {
-      if kept[index] and not used[index] { misses_once_in(rays, used, index) }
+      if kept[index] and not used[index] { spoils_once_in(rays, used, index) }
     }
   }
 

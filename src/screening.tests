@@ -91,15 +91,26 @@ fn is_in_line(line: Ray, fix: Fix) -> Bool {
   fix.miss(line) <= 3.0 and not is_facing_away(line, fix)
 }
 
-// The least cost of any settled group, from trying every group.
+// The fix from the group, if there is one, and all of the group are in line with it.
+fn sound_fix(group: [Ray]) -> Fix? {
+  fix = try stansfield.locate(group)
+  if group.all(line => is_in_line(line, fix)) { fix } else { none }
+}
+
+// The least cost of any group that the rules in NOTES.md allow, from trying every group.
 fn least_cost(rays: [Ray]) -> F64? {
   var costs = List<F64>()
   indexes = List.filled_by(rays.size, index => index)
   for bits in 0..1 << rays.size {
     group = indexes.filter(index => (bits >> index) % 2 == 1)
     used = group.map(index => rays[index])
-    fix = stansfield.locate(used) else continue
-    if indexes.filter(index => is_in_line(rays[index], fix)) == group {
+    fix = sound_fix(used) else continue
+    is_allowed = indexes.all(other => {
+      if group.has(other) or not is_in_line(rays[other], fix) { return true }
+      group.size >= 3 and sound_fix((group + [other]).sorted().map(index => rays[index])) is none
+    })
+
+    if is_allowed {
       misfit = used.sum(each_ray => min(each_ray.misfit(fix.position), 9.0))
       costs.push(misfit + 9.0 * F64(rays.size - used.size))
     }
@@ -137,7 +148,7 @@ test "with the teams to one side of the fox, the search seldom passes over a muc
   expect missed <= 4  // It's a search, so it can't be sure of the best group.
 }
 
-test "with wild bearings among the teams, a log is refused only if no group is settled" {
+test "with wild bearings among the teams, a log is refused only if the rules allow no group" {
   var rng = random.new(6), refused = 0
   for _ in 0..3000 {
     rays = with_wild(edit rng, example_rays(edit rng), 3)
@@ -164,6 +175,27 @@ test "with some bearings reversed, no fix uses one that's over 90° off, in a sh
 
   expect fixes >= 500
   expect pointing_away == 0
+}
+
+test "one more bearing, however wild, doesn't cost those that agree their fix" {
+  count = each(3, 5, 8, 20)
+  var rng = random.new(10), tried = 0, overruled = 0
+  for _ in 0..1000 {
+    agreeing = one_sided_rays(edit rng, count)
+    before = sound_fix(agreeing) else continue
+    rays = agreeing + with_wild(edit rng, [agreeing[0]], 1)
+
+    // If it fits in with them, it's one more that agrees.
+    if sound_fix(rays) is not none { continue }
+    tried += 1
+    without_it = cost(rays, List.filled_by(rays.size, index => index < count), before)
+    if not (solve(rays) is :solved(after) and after.cost(rays) <= without_it + 2.0) {
+      overruled += 1
+    }
+  }
+
+  expect tried >= 500
+  expect overruled == 0
 }
 
 test "honest bearings are seldom set aside" {
