@@ -4,21 +4,11 @@
 
 The examples use example/landmarks.csv.
 
-- **What if a bearing passes while it's out, and once it's in, spoils the fix without missing it?**
-  It may leave no crossing, or push out others. By rule 9 it doesn't waver, so by rule 3 it can't
-  stay out. We drop that choice of bearings, and give the next likeliest, or no fix if there's none.
-  That can be a wrong fix with no warning. `tower 145 10`, `mast 154 10`, `north 141 5` and
-  `south 148 15` agree on a distant fox. Add a wild `church 36 3`, and the fix is ±157 m, from 2 of
-  5. We could count such a bearing as wavering.
 - **Is there a fix too poor to print?** We print any. `tower 0 2` and `south 359.9 2` give one
   970 km away, with an ellipse of ±1,557,000 km. We could refuse an ellipse over some size.
 - **What if the accuracy is left off after a name that ends in a number?** `Junction 14 95` reads as
   a bearing of 14° ±95° from "Junction", and is logged if that picks one landmark. We could refuse a
   line that's a whole name and one number, but then "junction" could never call in 14°.
-- **What if bearings meet well ahead of every team, but a landmark is likelier, or some of them are
-  likelier without the rest?** Then "the likeliest place" and "the same fix as before, far from the
-  teams" can't both hold. We give the likeliest, by rule 6. With honest bearings, that happens in
-  about one simulated hunt in 10,000.
 
 ## Rules that must always hold
 
@@ -36,8 +26,8 @@ The examples use example/landmarks.csv.
    far off it may be, near a landmark too.
 7. A line that's refused leaves the log as it was.
 8. Every bearing is judged afresh after each entry, so one that was set aside can come back.
-9. A bearing *wavers* if it passes while it's out, and misses once it's in. If three or more others
-   agree, it stays out, and I'm told.
+9. A bearing *wavers* if it passes while it's out and, once it's in, there's no fix, or any bearing
+   in use misses or points away. If three or more others agree, it stays out, and I'm told.
 10. A line doesn't run behind its team, in finding the fix or in judging a miss. A bearing is as far
     from a place behind its team as its landmark is, so a place never counts as likely because it's
     on the line back there.
@@ -65,8 +55,9 @@ The examples use example/landmarks.csv.
 - Bearings from one landmark disagree as much at the landmark as they do just beside it, so a team
   that calls in often doesn't draw the fix onto itself.
 - While there's no fix, there's no ellipse, and nothing is listed as set aside.
-- When different choices of bearings each meet rule 3, the likeliest wins. If it's a close call, a
-  choice with no waverer wins, then the earlier bearings stand, and the log says so.
+- Of the choices of bearings that the rules allow, the likeliest wins, even if all of the bearings
+  also meet well ahead of every team. If it's a close call, a choice with no waverer wins, then the
+  earlier bearings stand, and the log says so.
 - In a log of up to 8 bearings, every choice is tried. A longer one is searched, and the likeliest
   that's found wins.
 - In a log of more than 16 bearings, the search tries a fixed sample of its starts, and not them

@@ -40,7 +40,7 @@ fn reason(fix: Fix, ray: Ray) -> Text {
       return "points away from the fix, so ask the team to check it"
     }
 
-    return "wavers: it passes this ellipse, but goes over the limit as the fix is reworked"
+    return "wavers: it passes this ellipse, but spoils the fix once it's let in"
   }
 
   // This rounds up, so that a miss just over the limit isn't shown as equal to it.

@@ -72,8 +72,7 @@ test "a bearing that passes while it's out, and misses once it's in, stays out" 
   book = example_log(["church 119 3", "tower 95 5", "north 147 5", "mill 231 2"])
   rays = book.entries.map(logged => book.ray(logged))
   expect stansfield.locate(rays) is some(with_it) and with_it.miss(rays[2]) > 3.0
-  expect status(book).lines()[2]
-    == "Set aside: #3 North Car Park 147.0° ±5.0° wavers: it passes this ellipse, but goes over the limit as the fix is reworked"
+  expect status(book).lines()[2] == "Set aside: #3 North Car Park 147.0° ±5.0° {wavers}"
 }
 
 test "one bearing that wavers doesn't keep out another that would pass once it's in" {
@@ -84,7 +83,7 @@ test "one bearing that wavers doesn't keep out another that would pass once it's
   expect status(book) == """
     Fix: 428700 E, 5619600 N, from 5 of 7 bearings
     Ellipse (1σ): ±2115 m along 102°/282°, ±181 m across
-    Set aside: #2 North Car Park 181.0° ±5.0° wavers: it passes this ellipse, but goes over the limit as the fix is reworked
+    Set aside: #2 North Car Park 181.0° ±5.0° {wavers}
     Set aside: #4 South Car Park 52.0° ±15.0° {points_away}
     """
 }

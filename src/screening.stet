@@ -5,8 +5,8 @@
 // of the rest. Dropping the worst bearing each time isn't enough, since one wild bearing can drag
 // the fix so far that a good one looks worst. No ellipse keeps a bearing that points away from it.
 //
-// Now and then the best group never settles, because a bearing passes while it's out and misses
-// once it's in. Such a bearing *wavers*, and stays out.
+// Now and then the best group never settles, because a bearing agrees with it while it's out, and
+// spoils its fix once it's in. Such a bearing *wavers*, and stays out.
 import random
 import ./stansfield { Fix, Point, Ray }
 
@@ -22,6 +22,11 @@ const max_pairs = 500
 // So are the bearings that agree on a place, for up to this many crossings and landmarks.
 const max_crossings = 120
 const max_landmarks = 32
+
+// Then the likeliest few leads are followed, unless they're too far behind for one more bearing to
+// make them a close call.
+const max_leads = 16
+const max_lead_gap = max_cost + close_call
 
 // Every group is tried, with no need for a search, while there are at most this many bearings.
 const max_short_log = 8
@@ -48,6 +53,8 @@ pub spec fn points_away(fix: Fix, ray: Ray) -> Bool {
 pub spec fn agrees(fix: Fix, ray: Ray) -> Bool { passes(fix, ray) and not points_away(fix, ray) }
 
 pub spec fn used_rays(rays: [Ray], used: [Bool]) -> [Ray] {
+  claim result.size <= rays.size
+
   range_list(0, min(rays.size, used.size)).filter(index => used[index]).map(index => rays[index])
 }
 
@@ -132,16 +139,39 @@ fn members(rays: [Ray], group: [Bool]) -> List<Ray> {
 }
 
 fn kept_by(fix: Fix, rays: [Ray]) -> Group {
+  claim result == rays.map(ray => agrees(fix, ray))
+
   rays.map(ray => not fix.misses_by_over(ray, max_miss) and not fix.is_behind(ray))
 }
 
-fn would_miss(rays: [Ray], used: Group, index: Size) -> Bool {
+fn in_both(used: Group, kept: Group) -> Group {
+  List.filled_by(used.size, index => used[index] and kept[index])
+}
+
+fn keeps_all(kept: Group, used: Group) -> Bool {
+  require kept.size == used.size
+  claim result == every index in 0..used.size {
+    if used[index] { kept[index] }
+  }
+
+  for index, is_used in used {
+    if is_used and not kept[index] { return false }
+  }
+
+  true
+}
+
+fn can_overrule(used: Group) -> Bool { used.count(is_used => is_used) >= least_to_overrule }
+
+fn would_spoil(rays: [Ray], used: Group, index: Size) -> Bool {
   require index < used.size, used.size == rays.size
   claim result == spoils_once_in(rays, used, index)
 
   var group = copy used
   group[index] = true
-  stansfield.locate(members(rays, group)) is some(fix) and fix.miss(rays[index]) > max_miss
+  prove group == used.with_item_at(index, true)
+  fix = stansfield.locate(members(rays, group)) else return true
+  not keeps_all(kept_by(fix, rays), group)
 }
 
 // The first bearing that's out of the group for no reason: it agrees, and it doesn't waver.
@@ -156,27 +186,29 @@ fn first_wronged(rays: [Ray], used: Group, kept: Group) -> Size? {
   }
 
   for index in 0..rays.size {
-    if kept[index] and not used[index] and not would_miss(rays, used, index) { return index }
+    if kept[index] and not used[index] and not would_spoil(rays, used, index) { return index }
   }
 
   none
 }
 
 // Fits and judges in turn, but lets bearings back in one at a time, and never one that wavers.
-fn shed_waverers(rays: [Ray], take start: Group) -> Solution? {
+fn shed_waverers(rays: [Ray], take start: Group, edit seen: Set<Group>) -> Solution? {
   claim if result is some(solution) { follows_the_rules(solution, rays) }
 
-  var used = start, seen = Set<Group>()
-  while used.count(is_used => is_used) >= least_to_overrule and seen.add(used) {
+  var used = start
+  while seen.add(used) {
     fix = try stansfield.locate(members(rays, used))
     kept = kept_by(fix, rays)
-    staying = List.filled_by(rays.size, index => used[index] and kept[index])
+    staying = in_both(used, kept)
     if staying != used {
       used = staying
     } else if first_wronged(rays, used, kept) is some(index) {
       used[index] = true
-    } else {
+    } else if kept == used or can_overrule(used) {
       return Solution { fix, used, has_waverers: kept != used }
+    } else {
+      return none
     }
   }
 
@@ -187,9 +219,18 @@ spec fn none_settled(rays: [Ray], groups: Set<Group>) -> Bool {
   every group in groups { not is_settled(rays, group) }
 }
 
-// Fits and judges in turn, until nothing changes or the groups go round in a circle. It gives up at
-// a group that an earlier call has tried, since where that leads is already known.
-fn settle(rays: [Ray], take start: Group, edit tried: Set<Group>) -> Solution? {
+// The bearings that stayed in a group whose fix let in others too. If those others are waverers,
+// these may give a solution without them, at about this cost.
+data Lead { group: Group, cost: F64 }
+
+// Fits and judges in turn, until nothing changes. It gives up at a group that has been tried, since
+// where that goes is already known.
+fn settle(
+  rays: [Ray],
+  take start: Group,
+  edit tried: Set<Group>,
+  edit leads: List<Lead>,
+) -> Solution? {
   claim if result is some(solution) { follows_the_rules(solution, rays) }
 
   // It never passes over a settled group.
@@ -197,7 +238,7 @@ fn settle(rays: [Ray], take start: Group, edit tried: Set<Group>) -> Solution? {
     tried.has(old start) and none_settled(rays, tried)
   }
 
-  var used = start, path = List<Group>()
+  var used = start
   while tried.add(used) {
     invariant used == old start or tried.has(old start)
     invariant if none_settled(rays, old tried) { none_settled(rays, tried) }
@@ -205,11 +246,15 @@ fn settle(rays: [Ray], take start: Group, edit tried: Set<Group>) -> Solution? {
     fix = try stansfield.locate(members(rays, used))
     kept = kept_by(fix, rays)
     if kept == used { return Solution { fix, used } }
-    path.push(used)
+    staying = in_both(used, kept)
+    if staying != kept {
+      leads.push(Lead { cost: cost(rays, staying, fix), group: staying })
+    }
+
     used = kept
   }
 
-  if path.has(used) { shed_waverers(rays, used) } else { none }
+  none
 }
 
 fn starting_pairs(count: Size) -> List<(Size, Size)> {
@@ -263,8 +308,10 @@ fn candidates(rays: [Ray]) -> List<Solution> {
   claim every solution in result { follows_the_rules(solution, rays) }
   claim if has_plain_fix(rays) { not result.is_empty() }
 
-  var tried = Set<Group>(), found = List<Solution>()
-  if settle(rays, List.filled(rays.size, true), edit tried) is some(all) { found.push(all) }
+  var tried = Set<Group>(), leads = List<Lead>(), found = List<Solution>()
+  if settle(rays, List.filled(rays.size, true), edit tried, edit leads) is some(all) {
+    found.push(all)
+  }
 
   prove List.filled(rays.size, true) == rays.map(_ => true)
   pairs = starting_pairs(rays.size)
@@ -277,7 +324,7 @@ fn candidates(rays: [Ray]) -> List<Solution> {
 
     pair = List.filled_by(rays.size, index => index == first or index == second)
     prove pair == just_two(rays.size, first, second)
-    if settle(rays, pair, edit tried) is some(solution) { found.push(solution) }
+    if settle(rays, pair, edit tried, edit leads) is some(solution) { found.push(solution) }
   }
 
   prove if has_plain_fix(rays) { not found.is_empty() }
@@ -286,7 +333,15 @@ fn candidates(rays: [Ray]) -> List<Solution> {
   // agree on a single place too.
   for place in likely_places(rays, pairs) {
     agreeing = rays.map(ray => ray.origin == place or ray.misfit(place) <= max_cost)
-    if settle(rays, agreeing, edit tried) is some(solution) { found.push(solution) }
+    if settle(rays, agreeing, edit tried, edit leads) is some(solution) { found.push(solution) }
+  }
+
+  // Letting in all that agree at once passes by any group that has a waverer.
+  leads.sort_by(lead => lead.cost)
+  var followed = Set<Group>()
+  for lead in leads.first_items(max_leads) {
+    if found.any(solution => solution.cost(rays) + max_lead_gap < lead.cost) { break }
+    if shed_waverers(rays, lead.group, edit followed) is some(solution) { found.push(solution) }
   }
 
   found
@@ -325,11 +380,7 @@ fn solution_with(rays: [Ray], used: Group) -> Solution? {
   fix = try stansfield.locate(members(rays, used))
   kept = kept_by(fix, rays)
   if kept == used { return Solution { fix, used } }
-  if used.count(is_used => is_used) < least_to_overrule { return none }
-  for index in 0..rays.size {
-    if used[index] and not kept[index] { return none }
-  }
-
+  if not can_overrule(used) or not keeps_all(kept, used) { return none }
   if first_wronged(rays, used, kept) is not none { return none }
   Solution { fix, used, has_waverers: true }
 }
