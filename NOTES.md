@@ -4,8 +4,6 @@
 
 The examples use example/landmarks.csv.
 
-- **Is there a fix too poor to print?** We print any. `tower 0 2` and `south 359.9 2` give one
-  970 km away, with an ellipse of ±1,557,000 km. We could refuse an ellipse over some size.
 - **What if the accuracy is left off after a name that ends in a number?** `Junction 14 95` reads as
   a bearing of 14° ±95° from "Junction", and is logged if that picks one landmark. We could refuse a
   line that's a whole name and one number, but then "junction" could never call in 14°.
@@ -36,6 +34,8 @@ The examples use example/landmarks.csv.
 12. No fix uses a bearing that *points away* from it: the fix is more than 90° off it, and isn't at
     its landmark. Such a bearing is set aside even if it passes the ellipse, and two others are
     enough for that. It isn't a waverer.
+13. I'm told that a fix is *poor* just when its ellipse's long half-axis is longer than the range
+    from the fix to the furthest landmark whose bearing it uses. It's printed all the same.
 
 ## Other rules that a user would notice
 

@@ -44,6 +44,11 @@ deviation in degrees.
   inside one three times as wide 99% of the time. That takes several teams round the fox. With only
   two or three, all to one side of it, the 99% is about 94%. Near a landmark, the figures are as
   below.
+- A bearing is set aside if it *misses* the ellipse by over 3σ, or *points away* from the fix, as a
+  reversed one does. So is one that *wavers*: it passes, but would spoil the fix of three or more
+  others if it were let in.
+- "Poor fix" means that the ellipse's long half-axis is longer than the range to the furthest
+  landmark in use. Ask for a bearing from the side.
 - Lines can also be piped in. The exit code is then 1 if any line was refused. It's 2 if the
   landmarks or the input can't be read.
 

@@ -76,20 +76,41 @@ fn unused(used: [Bool]) -> List<Size> {
   indexes
 }
 
+// The long half-axis is longer than the range to even the furthest landmark whose bearing is used.
+fn is_poor(book: Logbook, solution: Solution) -> Bool {
+  require solution.used.size == book.entries.size
+  claim result == every index, logged in book.entries {
+    if solution.used[index] {
+      solution.fix.ellipse().semi_major > (solution.fix.position - book.ray(logged).origin).length()
+    }
+  }
+
+  semi_major = solution.fix.ellipse().semi_major
+  for index, logged in book.entries {
+    range = book.ray(logged).range(solution.fix.position)
+    if solution.used[index] and not (semi_major > range) { return false }
+  }
+
+  true
+}
+
 fn solved(book: Logbook, solution: Solution) -> List<Text> {
   require solution.used.size == book.entries.size
 
   // The solution's fix and ellipse come first. Then each bearing that it leaves out has one line,
-  // in order, and no other has. A close call comes last.
+  // in order, and no other has. Then comes a close call, and last the warning of a poor fix.
   spec left_out = range_list(0, book.entries.size).filter(index => not solution.used[index])
-  claim result.size == 2 + max(left_out.size, 1) + if solution.is_contested { 1 } else { 0 }
+  spec verdicts_end = 2 + max(left_out.size, 1)
+  spec warning_row = verdicts_end + if solution.is_contested { 1 } else { 0 }
+  claim result.size == warning_row + if is_poor(book, solution) { 1 } else { 0 }
   claim result[0] == summary(solution) and result[1] == ellipse(solution.fix.ellipse())
   claim every row, index in left_out {
     result[2 + row] == set_aside_line(book, solution.fix, index)
   }
 
   claim if left_out.is_empty() { result[2] == "Set aside: none" }
-  claim if solution.is_contested { result[result.size - 1].starts_with("Close call: ") }
+  claim if solution.is_contested { result[verdicts_end].starts_with("Close call: ") }
+  claim if is_poor(book, solution) { result[warning_row].starts_with("Poor fix: ") }
 
   var lines: List<Text> = [summary(solution), ellipse(solution.fix.ellipse())]
   aside = unused(solution.used)
@@ -97,6 +118,10 @@ fn solved(book: Logbook, solution: Solution) -> List<Text> {
   if aside.is_empty() { lines.push("Set aside: none") }
   if solution.is_contested {
     lines.push("Close call: another choice of bearings fits about as well, so ask for more.")
+  }
+
+  if is_poor(book, solution) {
+    lines.push("Poor fix: these bearings hardly give a distance, so ask for one from the side.")
   }
 
   lines

@@ -132,6 +132,7 @@ test "a bearing that points away from a long ellipse beside its team is set asid
     Fix: 433316 E, 5619462 N, from 2 of 3 bearings
     Ellipse (1σ): ±10287 m along 9°/189°, ±249 m across
     Set aside: #3 Water Tower 273.0° ±3.0° points away from the fix, and misses the ellipse by 13.6σ (limit 3σ)
+    {poor}
     """
 }
 
@@ -146,6 +147,7 @@ fn is_fix_near(text: Str, place: (F64, F64), metres: F64, from: Str) -> Bool {
 // The lines after the fix and its ellipse.
 fn remarks(text: Str) -> Text { text.lines()[2..].join("\n") }
 
+const poor = "Poor fix: these bearings hardly give a distance, so ask for one from the side."
 const points_away = "points away from the fix, so ask the team to check it"
 
 test "a reversed bearing is set aside though it passes the ellipse, and the fix stays" {
@@ -168,7 +170,7 @@ test "nor does it draw a distant fix there" {
   lines = ["tower 137 15", "north 136 15", "church 136 15", "tower 114 15", "mill 39 3"]
   text = status(example_log(lines))
   expect text.lines()[0] == fix_line(lines[..4]).replace("4 of 4", "4 of 5")
-  expect remarks(text) == "Set aside: #5 Old Mill 39.0° ±3.0° {points_away}"
+  expect remarks(text) == "Set aside: #5 Old Mill 39.0° ±3.0° {points_away}\n{poor}"
 }
 
 test "two others are enough to set aside a bearing that points away" {
@@ -202,19 +204,43 @@ test "one wild bearing doesn't overrule four that agree" {
   (degrees, why) = each((56, wavers), (36, points_away))
   text = status_with(distant_fox, "church {degrees} 3")
   expect is_fix_near(text, (447_665.0, 5_598_286.0), 50.0, "4 of 5")
-  expect remarks(text) == "Set aside: #5 St Anne's Church {degrees}.0° ±3.0° {why}"
+  expect remarks(text) == "Set aside: #5 St Anne's Church {degrees}.0° ±3.0° {why}\n{poor}"
 }
 
 test "nor does it overrule eight, in a log that's searched" {
   text = status_with(distant_fox + distant_fox, "church 56 3")
   expect is_fix_near(text, (447_665.0, 5_598_286.0), 50.0, "8 of 9")
-  expect remarks(text) == "Set aside: #9 St Anne's Church 56.0° ±3.0° {wavers}"
+  expect remarks(text) == "Set aside: #9 St Anne's Church 56.0° ±3.0° {wavers}\n{poor}"
 }
 
 test "a bearing that would spoil the fix of three others doesn't leave the log with none" {
   text = status(example_log(["mill 242 5", "south 32 15", "mill 250 3", "south 13 15"]))
   expect is_fix_near(text, (433_845.0, 5_621_193.0), 2.0, "3 of 4")
   expect remarks(text) == "Set aside: #2 South Car Park 32.0° ±15.0° {wavers}"
+}
+
+test "a fix that hardly has a distance is printed, and called poor until a bearing gives one" {
+  lines = ["church 118 2", "tower 295 5", "mast 222 5"]
+  before = status(example_log(lines[..2]))
+  expect is_fix_near(before, (429_223.0, 5_619_322.0), 2.0, "2 of 2")
+  expect before.contains("±13136 m along") and remarks(before) == "Set aside: none\n{poor}"
+
+  after = status(example_log(lines))
+  expect is_fix_near(after, (429_806.0, 5_619_016.0), 2.0, "3 of 3")
+  expect remarks(after) == "Set aside: none"
+
+  expect status(example_log(["tower 0 2", "south 359.9 2"])).ends_with(poor)
+}
+
+test "a distant landmark whose bearing is set aside doesn't save a fix from being poor" {
+  var book = Logbook(landmarks.parse("{example}\nFar Hill,500000,5619000"))
+  for line in ["church 118 2", "tower 295 5", "hill 90 2"] { book.enter(calls.parse(line)) }
+  expect status(book).contains("±13136 m along") and status(book).ends_with(poor)
+}
+
+test "a poor fix is told after a close call" {
+  lines = status(example_log(["church 58 5", "south 55 2", "south 6 10"])).lines()
+  expect lines[lines.size - 2].starts_with("Close call") and lines[lines.size - 1] == poor
 }
 
 test "a landmark that only one other place points toward is no fix" {
@@ -366,6 +392,26 @@ test "the printed numbers are the solution's, but for rounding" {
   }
 
   expect misses_read >= 1000
+}
+
+test "a fix is called poor just when it's longer than the range to the furthest landmark in use" {
+  var rng = random.new(2), poor_fixes = 0
+  for _ in 0..3000 {
+    book = drawn_log(edit rng)
+    :solved(solution) = book.solve() else continue
+    var furthest_used = 0.0
+    for index, logged in book.entries {
+      team = book.landmarks[logged.landmark]
+      range = (solution.fix.position - vec2(F64(team.east), F64(team.north))).length()
+      if solution.used[index] { furthest_used = max(furthest_used, range) }
+    }
+
+    along = solution.fix.ellipse().semi_major
+    expect status(book).ends_with(poor) == (along > furthest_used)
+    if along > furthest_used { poor_fixes += 1 }
+  }
+
+  expect poor_fixes >= 30
 }
 
 test "a fix west and south of the grid's origin keeps its signs" {

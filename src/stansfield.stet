@@ -61,7 +61,7 @@ fn Ray.normal(self) -> Point { @direction.perpendicular() }
 // The unit vector from the landmark to the point, or zero if the point is at the landmark.
 fn Ray.toward(self, point: Point) -> Point { (point - @origin).normalize_or_zero() }
 
-fn Ray.range(self, point: Point) -> F64 { (point - @origin).length() }
+pub fn Ray.range(self, point: Point) -> F64 { (point - @origin).length() }
 
 // The standard deviation, in metres, of how far to one side the ray passes the point.
 fn Ray.spread(self, point: Point) -> F64 { @sigma * max(@range(point), least_range) }
