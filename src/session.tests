@@ -53,3 +53,28 @@ test "a long list of rivals is cut short" {
     "\"gate\" could be Gate 0 or Gate 1 or Gate 2 or Gate 3 or Gate 4 or Gate 5 or 3 more"
   )
 }
+
+fn numbered_book() -> Logbook {
+  rows = "Junction 14,0,0\nGate 3 North,1000,0\nOld Mill,0,1000"
+  Logbook(landmarks.parse("name,east,north\n{rows}"))
+}
+
+test "a number in the name isn't taken for the bearing when the accuracy is forgotten" {
+  var book = numbered_book()
+  (line, number) = each(("Junction 14 95", 14), ("junc 14 95", 14), ("gate 3 120", 3))
+  expect respond(edit book, line) is :refuse(why)
+    and why.contains("the accuracy may be missing")
+    and why.ends_with("type it as {number}.0")
+  expect book.entries.is_empty()
+}
+
+test "a landmark with a number in its name can still call in that bearing" {
+  var book = numbered_book()
+  (line, logged) = each(
+    ("junction 14 14 3", "Junction 14 14.0°"),
+    ("junction 14.0 3", "Junction 14 14.0°"),
+    ("mill 14 3", "Old Mill 14.0°"),
+    ("junction 14 95 3", "Junction 14 95.0°"),
+  )
+  expect respond(edit book, line) is :show(text) and text.starts_with("#1 {logged} ±3.0°\n")
+}
