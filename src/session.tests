@@ -78,3 +78,24 @@ test "a landmark with a number in its name can still call in that bearing" {
   )
   expect respond(edit book, line) is :show(text) and text.starts_with("#1 {logged} ±3.0°\n")
 }
+
+test "however a name is typed, a line is refused without its accuracy, and logged with it" {
+  name = each("Junction 14", "Gate 3 North", "Km 14.5", "A14 Exit 140", "Bay 2, Row 7", "Pier 14D")
+  words = name.lower_ascii().replace(",", "").words().map(word => Text(word))
+  bits = each(1..1 << words.size)
+  typed = List
+    .filled_by(words.size, index => index)
+    .filter(index => (bits >> index) % 2 == 1)
+    .map(index => words[index])
+  degrees = each(3, 7, 14, 95, 140)
+
+  var book = Logbook(landmarks.parse("name,east,north\n\"{name}\",0,0"))
+  expect respond(edit book, "{typed.join(" ")} {degrees}") is :refuse(_)
+  expect book.entries.is_empty()
+
+  // A whole number of degrees is taken as it is, unless it could be the rest of the name.
+  is_doubtful = words.has("{degrees}") and not typed.has("{degrees}")
+  expect (respond(edit book, "{typed.join(" ")} {degrees} 5") is :refuse(_)) == is_doubtful
+  if is_doubtful { _ = respond(edit book, "{typed.join(" ")} {degrees}.0 5") }
+  expect book.entries == [Entry { landmark: 0, bearing: degrees * 10, accuracy: 50 }]
+}
