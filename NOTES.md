@@ -2,11 +2,9 @@
 
 ## Open questions about the spec
 
-The examples use example/landmarks.csv.
-
-- **What if the accuracy is left off after a name that ends in a number?** `Junction 14 95` reads as
-  a bearing of 14° ±95° from "Junction", and is logged if that picks one landmark. We could refuse a
-  line that's a whole name and one number, but then "junction" could never call in 14°.
+- **What if the accuracy is left off, and the rest of the line is another landmark's whole name?**
+  With both "Junction" and "Junction 14" in the list, `Junction 14 95` picks "Junction", which has
+  no 14 in its name, so it's logged as 14° ±95°. We could look at every name that fits.
 
 ## Rules that must always hold
 
@@ -43,6 +41,9 @@ The examples use example/landmarks.csv.
   away from zero.
 - An accuracy is required. It's kept in tenths too, and has to be from 0.1° to 180°.
 - Minutes that stand apart need their `'`. In `park 2 47 3`, the 2 is part of the name.
+- A line is refused if its bearing, as typed, is a word of the picked landmark's name, unless the
+  name as typed already has that word. Words are split at spaces, whatever their case, and without
+  any `, ; ( ) [ ] #` round them. So 14 is a word of "Junction 14, North", but not of "A14".
 - A whole name picks its landmark. Failing that, the names that have each typed word unbroken are
   considered, and then those with its letters in order. If several fit, the line is refused and
   they're listed. Case is ignored, and so are accents, except to tell two whole names apart.

@@ -38,6 +38,8 @@ deviation in degrees.
     Set aside: #4 Old Mill 290.0° ±2.0° misses the ellipse by 17.6σ (limit 3σ)
 
 - Degrees and minutes can be `132:30`, `132d30`, `132°30'` or `132 30'`.
+- With a landmark called Junction 14, `junc 14 95` is refused, since the accuracy may be missing.
+  For a bearing of 14° from there, type `junc 14.0 3` or `junc 14 14 3`.
 - Tab completes a name, Up and Ctrl-R recall earlier lines, `undo` takes back the last bearing, and
   Ctrl-D ends. Nothing is saved.
 - If the accuracies are honest, the transmitter is inside the ellipse about 39% of the time, and

@@ -1,8 +1,9 @@
 // One bearing as the operator types it: LANDMARK BEARING ACCURACY.
 import unicode
 import ./angles { Accuracy, Bearing }
+import ./landmarks { has_word }
 
-pub data Call { fragment: Text, bearing: Bearing, accuracy: Accuracy }
+pub data Call { fragment: Text, bearing: Bearing, accuracy: Accuracy, typed_bearing: Text }
 
 pub type Mistake = incomplete | bad_bearing(Text) | bad_accuracy(Text)
 
@@ -22,6 +23,7 @@ pub fn parse(line: Str) -> Call {
   var words = unicode.words(line).list()
   accuracy_text = pop_angle(edit words)
   if words.last() is some("±" | "+-" | "+/-") { _ = words.pop() }
+  with_bearing = copy words
   bearing_text = pop_angle(edit words)
   if words.is_empty() { fail Mistake.incomplete }
 
@@ -29,5 +31,11 @@ pub fn parse(line: Str) -> Call {
     fragment: words.join(" "),
     bearing: angles.parse_bearing(bearing_text) else fail Mistake.bad_bearing(bearing_text),
     accuracy: angles.parse_accuracy(accuracy_text) else fail Mistake.bad_accuracy(accuracy_text),
+    typed_bearing: with_bearing[words.size..].join(" "),
   }
+}
+
+// The bearing could be the rest of this name, and then the accuracy is really the bearing.
+pub fn Call.may_lack_accuracy(self, name: Str) -> Bool {
+  has_word(name, @typed_bearing) and not has_word(@fragment, @typed_bearing)
 }

@@ -2,11 +2,12 @@ test "a line is a name, a bearing and an accuracy" {
   bearing = each("47.5", "47:30", "47°30'", "47° 30'", "47d 30'", "47 30'")
   accuracy = each("1.5", "±1.5°", "± 1.5", "+/- 1 30'")
   expect parse(" water\ttow  {bearing} {accuracy} ")
-    == Call { fragment: "water tow", bearing: 475, accuracy: 15 }
+    == Call { fragment: "water tow", bearing: 475, accuracy: 15, typed_bearing: bearing }
 }
 
 test "a number before the bearing is part of the name" {
-  expect parse("park 2 47 3") == Call { fragment: "park 2", bearing: 470, accuracy: 30 }
+  expect parse("park 2 47 3")
+    == Call { fragment: "park 2", bearing: 470, accuracy: 30, typed_bearing: "47" }
 }
 
 test "a line with a part missing or wrong is refused" {

@@ -20,6 +20,13 @@ pub type Pick = one(Size) | several(List<Size>) | no_match
 
 fn tidy_spaces(text: Str) -> Text { unicode.words(text).list().join(" ") }
 
+const punctuation = ascii_set(",;()[]#")
+
+// Words are split at spaces. Their case doesn't count, and nor does punctuation round them.
+pub fn has_word(name: Str, word: Str) -> Bool {
+  unicode.words(name).any(each_word => each_word.trim_chars(punctuation).equals_no_case_ascii(word))
+}
+
 // Reads CSV with the columns name, east and north.
 pub fn parse(text: Str) -> List<Landmark> {
   var landmarks = csv.decode<Landmark>(text, ',', csv.RecordOptions { trim_cells: true }) catch e {

@@ -16,11 +16,15 @@ pub type Logbook { pub readonly landmarks: List<Landmark>, pub readonly entries:
 // `rivals` has the names that fit the fragment, best first. There are none, or several.
 pub data NotPicked { fragment: Text, rivals: List<Text> }
 
+// The call's bearing may be part of the name of the landmark that it picks.
+pub data BearingInName { name: Text }
+
 pub fn Logbook.new(take known: List<Landmark>) -> Logbook { Logbook { landmarks: known } }
 
 pub fn Logbook.enter(edit self, call: Call) {
   claim identical(@landmarks, old @landmarks)
-  claim if landmarks.pick(@landmarks, call.fragment) is :one(landmark) {
+  claim if landmarks.pick(@landmarks, call.fragment) is :one(landmark)
+      and not call.may_lack_accuracy(@landmarks[landmark].name) {
     succeeds
       and @entries
         == old @entries + [Entry { landmark, bearing: call.bearing, accuracy: call.accuracy }]
@@ -29,6 +33,9 @@ pub fn Logbook.enter(edit self, call: Call) {
   }
 
   match landmarks.pick(@landmarks, call.fragment) {
+    :one(landmark) if call.may_lack_accuracy(@landmarks[landmark].name) => fail BearingInName {
+      name: @landmarks[landmark].name,
+    }
     :one(landmark) =>
       @entries.push(Entry { landmark, bearing: call.bearing, accuracy: call.accuracy })
     :several(rivals) => fail NotPicked {

@@ -1,9 +1,10 @@
 // What each line that the operator enters does.
 import printf
 import unicode
-import ./calls { Mistake }
+import ./angles
+import ./calls { Call, Mistake }
 import ./landmarks
-import ./logbook { Entry, Logbook, NotPicked }
+import ./logbook { BearingInName, Entry, Logbook, NotPicked }
 import ./report
 
 pub type Reply = nothing | show(Text) | refuse(Text)
@@ -49,9 +50,24 @@ fn explain_pick(problem: NotPicked) -> Text {
   "{quote(problem.fragment)} could be {shown.join(" or ")}{more}"
 }
 
+fn explain_bearing_in_name(call: Call, name: Str) -> Text {
+  // The name may have a number such as 14.5, and then the bearing needs another digit.
+  var retyped = Text(angles.show(call.bearing).trim_suffix("°"))
+  while landmarks.has_word(name, retyped) { retyped.add("0") }
+
+  doubt = "{call.typed_bearing} is part of the name {quote(name)}, so the accuracy may be missing"
+  "{doubt}. If the bearing is {call.typed_bearing}, type it as {retyped}"
+}
+
 fn log_bearing(edit book: Logbook, line: Str) -> Reply {
   call = calls.parse(line) catch mistake { return :refuse(explain_mistake(mistake)) }
-  book.enter(call) catch problem { return :refuse(explain_pick(problem)) }
+  book.enter(call) catch e {
+    return :refuse(match e {
+      NotPicked(problem) => explain_pick(problem)
+      BearingInName(problem) => explain_bearing_in_name(call, problem.name)
+    })
+  }
+
   :show("{report.entry(book, book.entries.size - 1)}\n{report.status(book)}")
 }
 
@@ -80,10 +96,12 @@ pub fn respond(edit book: Logbook, line: Str) -> Reply {
     }
   }
 
-  // Any other line adds just its own bearing, if it can be read and picks a landmark.
+  // Any other line adds just its own bearing, if it can be read and picks a landmark, and its
+  // bearing couldn't be the rest of that landmark's name.
   claim if command != "" and command != "undo" {
     if calls.parse(line) returns call
-        and landmarks.pick(book.landmarks, call.fragment) is :one(landmark) {
+        and landmarks.pick(book.landmarks, call.fragment) is :one(landmark)
+        and not call.may_lack_accuracy(book.landmarks[landmark].name) {
       result is :show(_)
         and book.entries
           == before + [Entry { landmark, bearing: call.bearing, accuracy: call.accuracy }]

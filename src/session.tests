@@ -99,3 +99,11 @@ test "however a name is typed, a line is refused without its accuracy, and logge
   if is_doubtful { _ = respond(edit book, "{typed.join(" ")} {degrees}.0 5") }
   expect book.entries == [Entry { landmark: 0, bearing: degrees * 10, accuracy: 50 }]
 }
+
+test "the bearing that a refusal offers isn't in the name too" {
+  var book = Logbook(landmarks.parse("name,east,north\nKm 14.5,0,0"))
+  expect respond(edit book, "km 14.5 3") == :refuse(
+    "14.5 is part of the name \"Km 14.5\", so the accuracy may be missing. If the bearing is 14.5, type it as 14.50"
+  )
+  expect respond(edit book, "km 14.50 3") is :show(text) and text.starts_with("#1 Km 14.5 14.5°")
+}
