@@ -64,6 +64,10 @@ fn run_at_terminal(edit book: Logbook) -> u8 {
 }
 
 fn run(edit book: Logbook) -> u8 {
+  // The line editor only takes the terminal if the answers go straight to it. A program such as tee
+  // would write them in raw mode, where a new line doesn't go back to the margin.
+  claim before terminal.prompt(_) { Terminal.is_terminal(:output) returned true }
+
   if not Terminal.is_terminal(:input) { return run_piped(edit book) }
   run_at_terminal(edit book) catch terminal.NoTerminal(_) { run_piped(edit book) }
 }
