@@ -51,6 +51,8 @@ deviation in degrees.
   others if it were let in.
 - "Poor fix" means that the ellipse's long half-axis is longer than the range to the furthest
   landmark in use. Ask for a bearing from the side.
+- To keep a copy, run `out/foxlog example/landmarks.csv | tee hunt.txt`. Whenever the output goes to
+  a pipe or a file, typing is plain: there's no prompt, Tab or history, and Ctrl-C ends the log.
 - Lines can also be piped in. The exit code is then 1 if any line was refused. It's 2 if the
   landmarks or the input can't be read.
 

@@ -38,10 +38,25 @@ fn run_piped(edit book: Logbook) -> u8 {
   exit_code
 }
 
+fn answer_typed(edit book: Logbook, line: Str) {
+  match session.respond(edit book, line) {
+    :nothing => {}
+    :show(text) => Console.print("{text}\n")
+    :refuse(why) => io.print_error("Not logged: {why}\n")
+  }
+}
+
+// There's no prompt, since it could reach the screen before the last answer does.
+fn run_with_plain_typing(edit book: Logbook) -> u8 {
+  Console.print(session.greeting(book, can_complete: false))
+  io.each_stdin_line(line => answer_typed(edit book, line.utf8_lossy()))
+  0
+}
+
 fn run_at_terminal(edit book: Logbook) -> u8 {
   var input = prompt.Input.new("fox> ", [])
   terminal.prompt(screen => with ScreenIo = screen {
-    Console.print(session.greeting(book))
+    Console.print(session.greeting(book, can_complete: true))
     loop {
       typed = match input.read(complete: before => {
         Completions { start: 0, candidates: session.completions(book, before) }
@@ -52,13 +67,7 @@ fn run_at_terminal(edit book: Logbook) -> u8 {
       }
 
       // A paste can hold several lines.
-      for line in typed.lines() {
-        match session.respond(edit book, line) {
-          :nothing => {}
-          :show(text) => Console.print("{text}\n")
-          :refuse(why) => io.print_error("Not logged: {why}\n")
-        }
-      }
+      for line in typed.lines() { answer_typed(edit book, line) }
     }
   })
 }
@@ -69,7 +78,11 @@ fn run(edit book: Logbook) -> u8 {
   claim before terminal.prompt(_) { Terminal.is_terminal(:output) returned true }
 
   if not Terminal.is_terminal(:input) { return run_piped(edit book) }
-  run_at_terminal(edit book) catch terminal.NoTerminal(_) { run_piped(edit book) }
+  if Terminal.is_terminal(:output) {
+    return run_at_terminal(edit book) catch terminal.NoTerminal(_) { run_piped(edit book) }
+  }
+
+  if Terminal.is_terminal(:error) { run_with_plain_typing(edit book) } else { run_piped(edit book) }
 }
 
 fn main() -> u8 {

@@ -133,3 +133,23 @@ test "each line of a paste is logged" with scenarios {
     press(app, "\u{1b}[200~tower 0 2\rnorth 90 1\u{1b}[201~\r", "from 2 of 2 bearings")
   })
 }
+
+test "with only the output piped, typing is plain, and mistakes stay off the copy" with scenarios {
+  expected = """
+    Fox Hunt Log, with 5 landmarks.
+    Enter LANDMARK BEARING ACCURACY, as in: tower 47.5 3
+    undo takes back the last bearing, and Ctrl-D ends.
+
+    #1 Water Tower 0.0° ±2.0°
+    No fix: it takes at least two bearings.
+
+
+    """
+  with_tool(() => {
+    app = start_command("places.csv", has_piped_output: true, has_terminal: true)
+    press(app, "tower 0 2\rpark 90 1\r", "Not logged: \"park\" could be")
+    app.close_input()
+    expect app.wait_for_exit(1s) == 0
+    expect app.stdout() == expected
+  })
+}

@@ -12,9 +12,10 @@ pub type Reply = nothing | show(Text) | refuse(Text)
 const max_rivals_shown = 6
 const form = "Enter LANDMARK BEARING ACCURACY, as in: tower 47.5 3"
 
-pub fn greeting(book: Logbook) -> Text {
+pub fn greeting(book: Logbook, can_complete: Bool) -> Text {
   loaded = book.landmarks.size.with_noun("landmark", "landmarks")
-  keys = "Tab completes a name, undo takes back the last bearing, and Ctrl-D ends."
+  tab = if can_complete { "Tab completes a name, " } else { "" }
+  keys = "{tab}undo takes back the last bearing, and Ctrl-D ends."
   "Fox Hunt Log, with {loaded}.\n{form}\n{keys}\n"
 }
 
