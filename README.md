@@ -73,8 +73,8 @@ and one honest bearing of ±2° to ±15° from each of three to six teams.
 
 | Hunts with a fix | Number | The ellipse held the fox | Three times it did |
 |-|-:|-:|-:|
-| behind a team, or within one long half-axis of its landmark | 4,885 | 53% | 97% |
-| anywhere | 99,990 | 41% | 98% |
+| behind a team, or within one long half-axis of its landmark | 4,887 | 53% | 97% |
+| anywhere | 99,991 | 41% | 98% |
 
 If the fox is always hidden within 500 m of a team, the ellipse errs on the large side, and holds
 it in about 8 in 10 of the hunts that would be in the first row.
@@ -88,16 +88,19 @@ it in about 8 in 10 of the hunts that would be in the first row.
 - Every logged bearing is from a landmark in the loaded list.
 - The log never guesses: a landmark is picked just when its name fits, and every other name fits
   worse. Grading how well one name fits is only tested.
-- A line that can be read and picks a landmark adds just that bearing to the end of the log. `undo`
-  takes back just the last one, and is refused only in an empty log. Any other line, blank or
-  refused, leaves the log as it was.
+- A line that can be read and picks a landmark adds just that bearing to the end of the log, unless
+  the bearing could be the rest of the name. Spotting that is only tested.
+- `undo` takes back just the last bearing, and is refused only in an empty log. Any other line,
+  blank or refused, leaves the log as it was.
 
 **The fix**
 
 These are checked on every entry, and it's proved that no fix is found without that check:
 
-- A bearing that misses the fix's ellipse by more than three standard deviations is set aside.
-- No other is, unless that very bearing would miss once it was let in, and at least three are used.
+- A bearing that misses the fix's ellipse by more than three standard deviations is set aside. So is
+  one that points away from the fix.
+- No other is, unless at least three are used, and with that very bearing let in there would be no
+  fix, or a bearing in use would miss or point away.
 - The fix is just what the remaining bearings give by themselves. At least two remain, and they
   point toward it from two different places.
 
@@ -106,19 +109,24 @@ It's also proved that the search doesn't give up too soon:
 - In a log of up to 8 bearings, there's a fix if any choice of them keeps the rules above. No such
   choice is much likelier than the one that's given. If another is about as likely, the log says
   "Close call".
-- In a log of up to 32, there's a fix if two bearings give one that both pass and the rest miss.
-- In any log, there's a fix if all of the bearings together give one that they all pass.
+- In a log of up to 32, there's a fix if two bearings give one, and just the rest miss it or point
+  away.
+- In any log, there's a fix if all of the bearings together give one, and none misses it or points
+  away.
 
 In a log of more than 8, the search can still miss a likelier choice, or the only one. With a
-quarter of nine bearings wild, it did in about 1 simulated hunt in 2,000.
+quarter of nine bearings wild, it did in 21 of 32,000 simulated hunts. Of those, 18 were among the
+8,000 with the fox up to 25 km from the teams.
 
 **The report**
 
 - The answer to each bearing or `undo` ends with the report on the log as it then stands, with
   every bearing judged afresh.
 - The report says "No fix" just when the search found none. Otherwise it has one "Set aside" line
-  for each bearing that the fix leaves out, and for no other. That line says "wavers" just when the
-  bearing passes the ellipse.
+  for each bearing that the fix leaves out, and for no other. That line says "misses" just when
+  the bearing does, "points away" just when it does, and "wavers" just when it does neither.
+- The report on a fix ends with "Poor fix" just when the ellipse's long half-axis is longer than the
+  range to every landmark whose bearing is used.
 
 These proofs are about calls that return. They don't rule out a crash or an endless search.
 
@@ -137,4 +145,5 @@ every choice in small hunts.
 
 **The text.** Reading angles and grading names are compared with plain versions of their rules. The
 numbers in the report are read back and compared with the fix. Reading the landmarks, the prompt,
-the exit codes, and that each answer is printed are tested by examples and by running the program.
+the screen through `tee`, the exit codes, and that each answer is printed are tested by examples and
+by running the program.
