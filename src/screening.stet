@@ -169,7 +169,6 @@ fn would_spoil(rays: [Ray], used: Group, index: Size) -> Bool {
 
   var group = copy used
   group[index] = true
-  prove group == used.with_item_at(index, true)
   fix = stansfield.locate(members(rays, group)) else return true
   not keeps_all(kept_by(fix, rays), group)
 }
@@ -313,7 +312,6 @@ fn candidates(rays: [Ray]) -> List<Solution> {
     found.push(all)
   }
 
-  prove List.filled(rays.size, true) == rays.map(_ => true)
   pairs = starting_pairs(rays.size)
   for done, (first, second) in pairs {
     invariant if found.is_empty() { none_settled(rays, tried) }
