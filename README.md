@@ -116,7 +116,7 @@ It's also proved that the search doesn't give up too soon:
 
 In a log of more than 8, the search can still miss a likelier choice, or the only one. With a
 quarter of nine bearings wild, it did in 21 of 32,000 simulated hunts. Of those, 18 were among the
-8,000 with the fox up to 25 km from the teams.
+8,000 in which the fox could be some 25 km away.
 
 **The report**
 
