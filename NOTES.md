@@ -2,9 +2,9 @@
 
 ## Open questions about the spec
 
-- **What if the accuracy is left off, and the rest of the line is another landmark's whole name?**
-  With both "Junction" and "Junction 14" in the list, `Junction 14 95` picks "Junction", which has
-  no 14 in its name, so it's logged as 14° ±95°. We could look at every name that fits.
+- **Should a name that only just fits count, when the bearing is looked for in names?** I took "every
+  name that fits" to mean any fit, however much worse than the picked one. So with "Mast 1" and
+  "Mast 137" listed, `mast 1 137 2` is refused, and has to be typed as `mast 1 137.0 2`.
 
 ## Rules that must always hold
 
@@ -21,7 +21,8 @@
 6. The fix is the likeliest place for the transmitter, and its ellipse is an honest measure of how
    far off it may be, near a landmark too.
 7. A line that's refused leaves the log as it was.
-8. Every bearing is judged afresh after each entry, so one that was set aside can come back.
+8. Every unstruck bearing is judged afresh after each change, so one that was set aside can come
+   back.
 9. A bearing *wavers* if it passes while it's out and, once it's in, there's no fix, or any bearing
    in use misses or points away. If three or more others agree, it stays out, and I'm told.
 10. A line doesn't run behind its team, in finding the fix or in judging a miss. A bearing is as far
@@ -34,6 +35,17 @@
     enough for that. It isn't a waverer.
 13. I'm told that a fix is *poor* just when its ellipse's long half-axis is longer than the range
     from the fix to the furthest landmark whose bearing it uses. It's printed all the same.
+14. The report is just what a new log of the unstruck bearings would give, in the same order, except
+    that each keeps its own number. A strike or a correction changes no number.
+15. `undo` leaves the log exactly as it was before the change that it takes back, and can be
+    repeated until the log is empty, in this run or a later one.
+16. Reopening a hunt gives back every change that I saw answered, and none that was refused. So a
+    change is on disk before it's answered, and is refused if it can't be saved. After a crash or a
+    power cut, the file opens, and a change that wasn't yet answered is there whole or not at all.
+17. A saved bearing belongs to the landmark with that very name, at its present coordinates. If a
+    name has gone that the log has, or that `undo` could bring back, the hunt doesn't open.
+18. A refusal to start says why, exits with 2, and leaves the hunt's file untouched. Without
+    `--log`, nothing is written.
 
 ## Other rules that a user would notice
 
@@ -41,9 +53,16 @@
   away from zero.
 - An accuracy is required. It's kept in tenths too, and has to be from 0.1° to 180°.
 - Minutes that stand apart need their `'`. In `park 2 47 3`, the 2 is part of the name.
-- A line is refused if its bearing, as typed, is a word of the picked landmark's name, unless the
-  name as typed already has that word. Words are split at spaces, whatever their case, and without
-  any `, ; ( ) [ ] #` round them. So 14 is a word of "Junction 14, North", but not of "A14".
+- A line is refused if its bearing, as typed, is a word of any name that fits what was typed, unless
+  the name as typed already has that word. Words are split at spaces, whatever their case, and
+  without any `, ; ( ) [ ] #` round them. So 14 is a word of "Junction 14, North", but not of "A14".
+- The number after `strike` or `correct` is just digits, with any `#` touching them. So
+  `strike 47.5 3` and `strike -10 3` are bearings. So are `list 47 3` and `undo 47 3`.
+- What follows the number in a correction is always a bearing, even if it looks like a command.
+- A correction that changes nothing still counts as a change, for `undo`.
+- `list` ends with the report in an empty log too.
+- A saved name has to match in case and accents too. A name that was only in changes that I've
+  undone may go.
 - A whole name picks its landmark. Failing that, the names that have each typed word unbroken are
   considered, and then those with its letters in order. If several fit, the line is refused and
   they're listed. Case is ignored, and so are accents, except to tell two whole names apart.
