@@ -39,7 +39,8 @@ deviation in degrees.
 
 - Degrees and minutes can be `132:30`, `132d30`, `132°30'` or `132 30'`.
 - With a landmark called Junction 14, `junc 14 95` is refused, since the accuracy may be missing.
-  For a bearing of 14° from there, type `junc 14.0 3` or `junc 14 14 3`.
+  For a bearing of 14° from there, type `junc 14.0 3` or `junc 14 14 3`. That goes for every name
+  that fits, so `junction 14 95` is refused even if another landmark is called Junction.
 - Tab completes a name, Up and Ctrl-R recall earlier lines, `undo` takes back the last bearing, and
   Ctrl-D ends. Nothing is saved.
 - If the accuracies are honest, the transmitter is inside the ellipse about 39% of the time, and
@@ -89,7 +90,7 @@ it in about 8 in 10 of the hunts that would be in the first row.
 - The log never guesses: a landmark is picked just when its name fits, and every other name fits
   worse. Grading how well one name fits is only tested.
 - A line that can be read and picks a landmark adds just that bearing to the end of the log, unless
-  the bearing could be the rest of the name. Spotting that is only tested.
+  the bearing could be the rest of any name that fits. Splitting a name into words is only tested.
 - `undo` takes back just the last bearing, and is refused only in an empty log. Any other line,
   blank or refused, leaves the log as it was.
 

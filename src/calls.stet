@@ -1,7 +1,7 @@
 // One bearing as the operator types it: LANDMARK BEARING ACCURACY.
 import unicode
 import ./angles { Accuracy, Bearing }
-import ./landmarks { has_word }
+import ./landmarks { Landmark, has_word }
 
 pub data Call { fragment: Text, bearing: Bearing, accuracy: Accuracy, typed_bearing: Text }
 
@@ -35,7 +35,14 @@ pub fn parse(line: Str) -> Call {
   }
 }
 
-// The bearing could be the rest of this name, and then the accuracy is really the bearing.
-pub fn Call.may_lack_accuracy(self, name: Str) -> Bool {
-  has_word(name, @typed_bearing) and not has_word(@fragment, @typed_bearing)
+// The bearing could be the rest of a name that fits, and then the accuracy is really the bearing.
+pub fn Call.may_lack_accuracy(self, known: [Landmark]) -> Bool {
+  claim result
+    == (not has_word(@fragment, @typed_bearing) and any landmark in known {
+      has_word(landmark.name, @typed_bearing)
+        and landmarks.Typed(@fragment).fit(landmark.name) is not :not_at_all
+    })
+
+  not has_word(@fragment, @typed_bearing)
+    and landmarks.name_with_word(known, @fragment, @typed_bearing) is not none
 }

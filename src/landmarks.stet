@@ -83,6 +83,16 @@ pub fn Typed.fit(self, name: Str) -> Fit {
   if @query.score(folded) is none { :not_at_all } else { :letters_in_order }
 }
 
+// Of the names that fit the fragment at all and have the word, the first that fits best.
+pub fn name_with_word(landmarks: [Landmark], fragment: Str, word: Str) -> Text? {
+  typed = Typed(fragment)
+  rivals = landmarks.filter(landmark => {
+    has_word(landmark.name, word) and typed.fit(landmark.name) is not :not_at_all
+  })
+
+  rivals.max_by(landmark => Int(typed.fit(landmark.name)))?.name
+}
+
 // Lower comes first in a list of rivals.
 fn Typed.rank(self, name: Str) -> (Int, Size) {
   folded = text_search.fold(name)

@@ -16,15 +16,15 @@ pub type Logbook { pub readonly landmarks: List<Landmark>, pub readonly entries:
 // `rivals` has the names that fit the fragment, best first. There are none, or several.
 pub data NotPicked { fragment: Text, rivals: List<Text> }
 
-// The call's bearing may be part of the name of the landmark that it picks.
-pub data BearingInName { name: Text }
+// The call's bearing may be part of a name that fits it.
+pub data BearingInName {}
 
 pub fn Logbook.new(take known: List<Landmark>) -> Logbook { Logbook { landmarks: known } }
 
 pub fn Logbook.enter(edit self, call: Call) {
   claim identical(@landmarks, old @landmarks)
   claim if landmarks.pick(@landmarks, call.fragment) is :one(landmark)
-      and not call.may_lack_accuracy(@landmarks[landmark].name) {
+      and not call.may_lack_accuracy(@landmarks) {
     succeeds
       and @entries
         == old @entries + [Entry { landmark, bearing: call.bearing, accuracy: call.accuracy }]
@@ -33,9 +33,7 @@ pub fn Logbook.enter(edit self, call: Call) {
   }
 
   match landmarks.pick(@landmarks, call.fragment) {
-    :one(landmark) if call.may_lack_accuracy(@landmarks[landmark].name) => fail BearingInName {
-      name: @landmarks[landmark].name,
-    }
+    :one(_) if call.may_lack_accuracy(@landmarks) => fail BearingInName {}
     :one(landmark) =>
       @entries.push(Entry { landmark, bearing: call.bearing, accuracy: call.accuracy })
     :several(rivals) => fail NotPicked {

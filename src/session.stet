@@ -51,10 +51,15 @@ fn explain_pick(problem: NotPicked) -> Text {
   "{quote(problem.fragment)} could be {shown.join(" or ")}{more}"
 }
 
-fn explain_bearing_in_name(call: Call, name: Str) -> Text {
-  // The name may have a number such as 14.5, and then the bearing needs another digit.
+fn explain_bearing_in_name(book: Logbook, call: Call) -> Text {
+  name = landmarks.name_with_word(book.landmarks, call.fragment, call.typed_bearing)
+    else panic("a name has the bearing in it")
+
+  // A name may have a number such as 14.5, and then the bearing needs another digit.
   var retyped = Text(angles.show(call.bearing).trim_suffix("°"))
-  while landmarks.has_word(name, retyped) { retyped.add("0") }
+  while landmarks.name_with_word(book.landmarks, call.fragment, retyped) is not none {
+    retyped.add("0")
+  }
 
   doubt = "{call.typed_bearing} is part of the name {quote(name)}, so the accuracy may be missing"
   "{doubt}. If the bearing is {call.typed_bearing}, type it as {retyped}"
@@ -65,7 +70,7 @@ fn log_bearing(edit book: Logbook, line: Str) -> Reply {
   book.enter(call) catch e {
     return :refuse(match e {
       NotPicked(problem) => explain_pick(problem)
-      BearingInName(problem) => explain_bearing_in_name(call, problem.name)
+      BearingInName(_) => explain_bearing_in_name(book, call)
     })
   }
 
@@ -98,11 +103,11 @@ pub fn respond(edit book: Logbook, line: Str) -> Reply {
   }
 
   // Any other line adds just its own bearing, if it can be read and picks a landmark, and its
-  // bearing couldn't be the rest of that landmark's name.
+  // bearing couldn't be the rest of any name that fits.
   claim if command != "" and command != "undo" {
     if calls.parse(line) returns call
         and landmarks.pick(book.landmarks, call.fragment) is :one(landmark)
-        and not call.may_lack_accuracy(book.landmarks[landmark].name) {
+        and not call.may_lack_accuracy(book.landmarks) {
       result is :show(_)
         and book.entries
           == before + [Entry { landmark, bearing: call.bearing, accuracy: call.accuracy }]

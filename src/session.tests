@@ -107,3 +107,33 @@ test "the bearing that a refusal offers isn't in the name too" {
   )
   expect respond(edit book, "km 14.50 3") is :show(text) and text.starts_with("#1 Km 14.5 14.5°")
 }
+
+fn book_of(names: [Str]) -> Logbook {
+  Logbook(landmarks.parse("name,east,north\n{names.map(name => "{name},0,0").join("\n")}"))
+}
+
+test "the bearing is looked for in every name that fits, and not just the one that's picked" {
+  rival = each("Junction 14", "Junior Section 14")
+  var book = book_of(["Junction", rival, "Gate 95"])
+  expect respond(edit book, "Junction 14 95") == :refuse(
+    "14 is part of the name \"{rival}\", so the accuracy may be missing. If the bearing is 14, type it as 14.0"
+  )
+  expect book.entries.is_empty()
+
+  for line in ["junction 14.0 95", "junction 95 3", "junction 14 14 3"] {
+    _ = respond(edit book, line)
+  }
+
+  expect book.entries == [
+    Entry { landmark: 0, bearing: 140, accuracy: 950 },
+    Entry { landmark: 0, bearing: 950, accuracy: 30 },
+    Entry { landmark: 1, bearing: 140, accuracy: 30 },
+  ]
+}
+
+test "a refusal names the best fit that has the bearing, and offers one that no fit has" {
+  var book = book_of(["Kiln Mead 14.0", "Kiln Meadow 14", "Km 14"])
+  expect respond(edit book, "km 14 3") == :refuse(
+    "14 is part of the name \"Km 14\", so the accuracy may be missing. If the bearing is 14, type it as 14.00"
+  )
+}

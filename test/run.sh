@@ -11,7 +11,7 @@ awk 'BEGIN {
     east = 430000 - (1000 + i) * sin(angle)
     north = 5620000 - (1000 + i) * cos(angle)
     printf "Mast %d,%.3f,%.3f\n", i, east, north > "places.csv"
-    if (i <= 200) printf "mast %d %d 2\n", i, degrees + (i % 5 == 1 ? 40 : 0) > "bearings"
+    if (i <= 200) printf "mast %d %d.0 2\n", i, degrees + (i % 5 == 1 ? 40 : 0) > "bearings"
   }
 }'
 
