@@ -13,6 +13,15 @@ pub fn entry(book: Logbook, index: Size) -> Text {
   "#{index + 1} {name} {angles.show(logged.bearing)} ±{angles.show(logged.accuracy)}"
 }
 
+// Every bearing in order, and then the report.
+pub fn list(book: Logbook) -> Text {
+  claim result.ends_with(status(book))
+
+  if book.entries.is_empty() { return "The log is empty.\n{status(book)}" }
+  lines = List.filled_by(book.entries.size, index => entry(book, index))
+  "{lines.join("\n")}\n{status(book)}"
+}
+
 // Adding 0 turns -0 into 0.
 fn whole(number: F64) -> Text { (number.round() + 0.0).to_fixed(0) }
 

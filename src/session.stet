@@ -92,6 +92,9 @@ pub fn respond(edit book: Logbook, line: Str) -> Reply {
   spec command = unicode.trim(line).lower_ascii()
   spec before = old book.entries
   claim if command == "" { result is :nothing and book.entries == before }
+  claim if command == "list" {
+    result == :show(report.list(book)) and book.entries == before
+  }
 
   // Undo takes back the last bearing and no other, and is refused only in an empty log.
   claim if command == "undo" {
@@ -104,7 +107,7 @@ pub fn respond(edit book: Logbook, line: Str) -> Reply {
 
   // Any other line adds just its own bearing, if it can be read and picks a landmark, and its
   // bearing couldn't be the rest of any name that fits.
-  claim if command != "" and command != "undo" {
+  claim if command is not "" | "list" | "undo" {
     if calls.parse(line) returns call
         and landmarks.pick(book.landmarks, call.fragment) is :one(landmark)
         and not call.may_lack_accuracy(book.landmarks) {
@@ -121,6 +124,7 @@ pub fn respond(edit book: Logbook, line: Str) -> Reply {
 
   match unicode.trim(line).lower_ascii() {
     "" => :nothing
+    "list" => :show(report.list(book))
     "undo" => undo(edit book)
     else => log_bearing(edit book, line)
   }

@@ -137,3 +137,44 @@ test "a refusal names the best fit that has the bearing, and offers one that no 
     "14 is part of the name \"Km 14\", so the accuracy may be missing. If the bearing is 14, type it as 14.00"
   )
 }
+
+const example = """
+  name,east,north
+  Water Tower,431200,5618400
+  North Car Park,430100,5622300
+  South Car Park,432900,5617100
+  Old Mill,434600,5621500
+  St Anne's Church,428700,5619600
+  Radio Mast,433800,5623400
+  """
+
+// What the line is answered with. It mustn't be refused.
+fn answer(edit book: Logbook, line: Str) -> Text {
+  match respond(edit book, line) {
+    :show(text) => text
+    :refuse(why) => panic("{line} was refused: {why}")
+    :nothing => panic("the line is blank")
+  }
+}
+
+fn example_log(lines: [Str]) -> Logbook {
+  var book = Logbook(landmarks.parse(example))
+  for line in lines { _ = answer(edit book, line) }
+  book
+}
+
+test "list shows every bearing, and then the report" {
+  var book = example_log(["tower 22.5 2", "north 132:30 3"])
+  expect answer(edit book, each("list", " LIST ")) == """
+    #1 Water Tower 22.5° ±2.0°
+    #2 North Car Park 132.5° ±3.0°
+    Fix: 432068 E, 5620496 N, from 2 of 2 bearings
+    Ellipse (1σ): ±153 m along 15°/195°, ±77 m across
+    Set aside: none
+    """
+}
+
+test "list says when the log is empty" {
+  var book = example_log([])
+  expect answer(edit book, "list") == "The log is empty.\nNo fix: it takes at least two bearings."
+}
