@@ -9,6 +9,8 @@ import ./stansfield { Ray }
 // `landmark` is an index in the logbook's landmarks.
 pub data Entry { landmark: Size, bearing: Bearing, accuracy: Accuracy }
 
+pub type Change = add(Entry) | undo
+
 pub type Logbook { pub readonly landmarks: List<Landmark>, pub readonly entries: List<Entry> = [] }
   // Every bearing is from a landmark in the list.
   claim every entry in @entries { entry.landmark < @landmarks.size }
@@ -21,21 +23,17 @@ pub data BearingInName {}
 
 pub fn Logbook.new(take known: List<Landmark>) -> Logbook { Logbook { landmarks: known } }
 
-pub fn Logbook.enter(edit self, call: Call) {
-  claim identical(@landmarks, old @landmarks)
+pub fn Logbook.entry_for(self, call: Call) -> Entry {
   claim if landmarks.pick(@landmarks, call.fragment) is :one(landmark)
       and not call.may_lack_accuracy(@landmarks) {
-    succeeds
-      and @entries
-        == old @entries + [Entry { landmark, bearing: call.bearing, accuracy: call.accuracy }]
+    succeeds and result == Entry { landmark, bearing: call.bearing, accuracy: call.accuracy }
   } else {
-    fails and @entries == old @entries
+    fails
   }
 
   match landmarks.pick(@landmarks, call.fragment) {
     :one(_) if call.may_lack_accuracy(@landmarks) => fail BearingInName {}
-    :one(landmark) =>
-      @entries.push(Entry { landmark, bearing: call.bearing, accuracy: call.accuracy })
+    :one(landmark) => Entry { landmark, bearing: call.bearing, accuracy: call.accuracy }
     :several(rivals) => fail NotPicked {
       fragment: call.fragment,
       rivals: rivals.map(index => @landmarks[index].name),
@@ -44,12 +42,29 @@ pub fn Logbook.enter(edit self, call: Call) {
   }
 }
 
-pub fn Logbook.remove_last(edit self) {
-  require not @entries.is_empty()
-  claim identical(@landmarks, old @landmarks)
-  claim @entries == (old @entries)[..old @entries.size - 1]
+pub fn Logbook.allows(self, change: Change) -> Bool {
+  match change {
+    :add(entry) => entry.landmark < @landmarks.size
+    :undo => not @entries.is_empty()
+  }
+}
 
-  _ = @entries.pop()
+// This log is what the change makes of the one before it.
+pub spec fn Logbook.follows(self, before: Logbook, change: Change) -> Bool {
+  identical(@landmarks, before.landmarks) and before.allows(change) and match change {
+    :add(entry) => @entries == before.entries + [entry]
+    :undo => @entries == before.entries[..before.entries.size - 1]
+  }
+}
+
+pub fn Logbook.apply(edit self, change: Change) {
+  require @allows(change)
+  claim @follows(old self, change)
+
+  match change {
+    :add(entry) => @entries.push(entry)
+    :undo => _ = @entries.pop()
+  }
 }
 
 pub fn Logbook.ray(self, entry: Entry) -> Ray {

@@ -2,6 +2,8 @@ fn new_book() -> Logbook {
   Logbook(landmarks.parse("name,east,north\nWater Tower,100,0\nNorth Park,0,700\nSouth Park,0,-90"))
 }
 
+fn Logbook.enter(edit self, call: calls.Call) { @apply(:add(@entry_for(call))) }
+
 test "bearings from two landmarks give their crossing" {
   var book = new_book()
   book.enter(calls.parse("tower 360 2"))

@@ -7,6 +7,8 @@ import ./landmarks
 // These all look at (0, 0) on the bearings 0°, 90°, 225° and 180°.
 const places = "name,east,north\nSouth,0,-1000\nWest,-3000,0\nMill,1000,1000\nNorth,0,1000"
 
+fn Logbook.enter(edit self, call: calls.Call) { @apply(:add(@entry_for(call))) }
+
 fn status_after(lines: [Str]) -> Text {
   var book = Logbook(landmarks.parse(places))
   for line in lines { book.enter(calls.parse(line)) }

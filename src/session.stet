@@ -4,10 +4,12 @@ import unicode
 import ./angles
 import ./calls { Call, Mistake }
 import ./landmarks
-import ./logbook { BearingInName, Entry, Logbook, NotPicked }
+import ./logbook { BearingInName, Change, Entry, Logbook, NotPicked }
 import ./report
 
 pub type Reply = nothing | show(Text) | refuse(Text)
+
+data Refusal { why: Text }
 
 const max_rivals_shown = 6
 const form = "Enter LANDMARK BEARING ACCURACY, as in: tower 47.5 3"
@@ -65,23 +67,65 @@ fn explain_bearing_in_name(book: Logbook, call: Call) -> Text {
   "{doubt}. If the bearing is {call.typed_bearing}, type it as {retyped}"
 }
 
-fn log_bearing(edit book: Logbook, line: Str) -> Reply {
-  call = calls.parse(line) catch mistake { return :refuse(explain_mistake(mistake)) }
-  book.enter(call) catch e {
-    return :refuse(match e {
-      NotPicked(problem) => explain_pick(problem)
-      BearingInName(_) => explain_bearing_in_name(book, call)
-    })
+// The bearing that the text gives, if it can be read and picks a landmark, and the bearing couldn't
+// be the rest of any name that fits.
+spec fn entry_in(book: Logbook, text: Str) -> Entry? {
+  if calls.parse(text) returns call
+      and landmarks.pick(book.landmarks, call.fragment) is :one(landmark)
+      and not call.may_lack_accuracy(book.landmarks) {
+    Entry { landmark, bearing: call.bearing, accuracy: call.accuracy }
+  } else {
+    none
   }
-
-  :show("{report.entry(book, book.entries.size - 1)}\n{report.status(book)}")
 }
 
-fn undo(edit book: Logbook) -> Reply {
-  if book.entries.is_empty() { return :refuse("there's no bearing to take back") }
-  removed = report.entry(book, book.entries.size - 1)
-  book.remove_last()
-  :show("Took back {removed}\n{report.status(book)}")
+fn read_entry(book: Logbook, text: Str) -> Entry {
+  claim if entry_in(book, text) is some(entry) { succeeds and result == entry } else { fails }
+
+  call = calls.parse(text) catch mistake { fail Refusal { why: explain_mistake(mistake) } }
+  book.entry_for(call) catch e {
+    fail Refusal {
+      why: match e {
+        NotPicked(problem) => explain_pick(problem)
+        BearingInName(_) => explain_bearing_in_name(book, call)
+      },
+    }
+  }
+}
+
+fn read_change(book: Logbook, line: Str) -> Change {
+  spec is_undo = unicode.trim(line).lower_ascii() == "undo"
+
+  // Undo is refused only in an empty log.
+  claim if is_undo {
+    if book.entries.is_empty() { fails } else { succeeds and result == :undo }
+  }
+
+  // Any other line adds just its own bearing.
+  claim if not is_undo {
+    if entry_in(book, line) is some(entry) { succeeds and result == :add(entry) } else { fails }
+  }
+
+  if unicode.trim(line).lower_ascii() != "undo" { return :add(read_entry(book, line)) }
+  if book.entries.is_empty() { fail Refusal { why: "there's no bearing to take back" } }
+  :undo
+}
+
+// Makes the change, and says what it did.
+fn carry_out(edit book: Logbook, change: Change) -> Text {
+  claim book.follows(old book, change)
+
+  match change {
+    :add(_) => {
+      book.apply(change)
+      report.entry(book, book.entries.size - 1)
+    }
+    :undo => {
+      removed = report.entry(book, book.entries.size - 1)
+      book.apply(change)
+      "Took back {removed}"
+    }
+  }
 }
 
 pub fn respond(edit book: Logbook, line: Str) -> Reply {
@@ -90,30 +134,15 @@ pub fn respond(edit book: Logbook, line: Str) -> Reply {
   claim identical(book.landmarks, old book.landmarks)
 
   spec command = unicode.trim(line).lower_ascii()
-  spec before = old book.entries
-  claim if command == "" { result is :nothing and book.entries == before }
+  claim if command == "" { result is :nothing and identical(book, old book) }
   claim if command == "list" {
-    result == :show(report.list(book)) and book.entries == before
+    result == :show(report.list(book)) and identical(book, old book)
   }
 
-  // Undo takes back the last bearing and no other, and is refused only in an empty log.
-  claim if command == "undo" {
-    if before.is_empty() {
-      result is :refuse(_)
-    } else {
-      result is :show(_) and book.entries == before[..before.size - 1]
-    }
-  }
-
-  // Any other line adds just its own bearing, if it can be read and picks a landmark, and its
-  // bearing couldn't be the rest of any name that fits.
-  claim if command is not "" | "list" | "undo" {
-    if calls.parse(line) returns call
-        and landmarks.pick(book.landmarks, call.fragment) is :one(landmark)
-        and not call.may_lack_accuracy(book.landmarks) {
-      result is :show(_)
-        and book.entries
-          == before + [Entry { landmark, bearing: call.bearing, accuracy: call.accuracy }]
+  // Any other line makes just the change that it asks for.
+  claim if command is not "" | "list" {
+    if read_change(old book, line) returns change {
+      result is :show(_) and book.follows(old book, change)
     } else {
       result is :refuse(_)
     }
@@ -125,7 +154,10 @@ pub fn respond(edit book: Logbook, line: Str) -> Reply {
   match unicode.trim(line).lower_ascii() {
     "" => :nothing
     "list" => :show(report.list(book))
-    "undo" => undo(edit book)
-    else => log_bearing(edit book, line)
+    else => {
+      change = read_change(book, line) catch refusal { return :refuse(refusal.why) }
+      done = carry_out(edit book, change)
+      :show("{done}\n{report.status(book)}")
+    }
   }
 }
