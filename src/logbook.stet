@@ -7,13 +7,28 @@ import ./screening { Outcome }
 import ./stansfield { Ray }
 
 // `landmark` is an index in the logbook's landmarks.
-pub data Entry { landmark: Size, bearing: Bearing, accuracy: Accuracy }
+pub data Entry { landmark: Size, bearing: Bearing, accuracy: Accuracy, is_struck: Bool = false }
 
-pub type Change = add(Entry) | undo
+// An index is a place in the logbook's entries.
+pub type Change = add(Entry) | strike(index: Size) | undo
 
-pub type Logbook { pub readonly landmarks: List<Landmark>, pub readonly entries: List<Entry> = [] }
-  // Every bearing is from a landmark in the list.
+// What a change did, as far as undo needs to know.
+pub type Edit = added | replaced(index: Size, was: Entry)
+
+// `edits` has the changes that haven't been undone, oldest first.
+pub type Logbook {
+  pub readonly landmarks: List<Landmark>,
+  pub readonly entries: List<Entry> = [],
+  pub readonly edits: List<Edit> = [],
+}
+  // Every bearing is from a landmark in the list, and so is any that undo could bring back.
   claim every entry in @entries { entry.landmark < @landmarks.size }
+  claim every done in @edits {
+    if done is :replaced(_, was) { was.landmark < @landmarks.size }
+  }
+
+  // Undo can go on until the log is empty.
+  claim @entries.size == @edits.count(done => done is :added)
 
 // `rivals` has the names that fit the fragment, best first. There are none, or several.
 pub data NotPicked { fragment: Text, rivals: List<Text> }
@@ -44,17 +59,39 @@ pub fn Logbook.entry_for(self, call: Call) -> Entry {
 
 pub fn Logbook.allows(self, change: Change) -> Bool {
   match change {
-    :add(entry) => entry.landmark < @landmarks.size
+    :add(entry) => entry.landmark < @landmarks.size and not entry.is_struck
+    :strike(index) => index < @entries.size and not @entries[index].is_struck
     :undo => not @entries.is_empty()
+  }
+}
+
+// Undoing this log's last change gives the earlier log.
+spec fn Logbook.undoes_to(self, earlier: Logbook) -> Bool {
+  @edits.last() is some(last) and earlier.edits == @edits[..@edits.size - 1] and match last {
+    :added => not @entries.is_empty() and earlier.entries == @entries[..@entries.size - 1]
+    :replaced(index, was) =>
+      index < @entries.size and earlier.entries == @entries.with_item_at(index, was)
   }
 }
 
 // This log is what the change makes of the one before it.
 pub spec fn Logbook.follows(self, before: Logbook, change: Change) -> Bool {
-  identical(@landmarks, before.landmarks) and before.allows(change) and match change {
-    :add(entry) => @entries == before.entries + [entry]
-    :undo => @entries == before.entries[..before.entries.size - 1]
-  }
+  identical(@landmarks, before.landmarks)
+    and before.allows(change)
+    and (change is :undo or @undoes_to(before))
+    and match change {
+      :add(entry) => @entries == before.entries + [entry]
+      :strike(index) => @entries
+        == before.entries.with_item_at(index, Entry { ..before.entries[index], is_struck: true })
+      :undo => before.undoes_to(self)
+    }
+}
+
+// Undo leaves the log exactly as it was before the change that it takes back. That includes what's
+// left to undo, so the same goes for the change before that.
+pub proof fn undo_is_exact(before: Logbook, change: Change, after: Logbook, undone: Logbook) {
+  require change is not :undo, after.follows(before, change), undone.follows(after, :undo)
+  claim identical(undone, before)
 }
 
 pub fn Logbook.apply(edit self, change: Change) {
@@ -62,9 +99,31 @@ pub fn Logbook.apply(edit self, change: Change) {
   claim @follows(old self, change)
 
   match change {
-    :add(entry) => @entries.push(entry)
-    :undo => _ = @entries.pop()
+    :add(entry) => {
+      @entries.push(entry)
+      @edits.push(:added)
+    }
+    :strike(index) => {
+      @edits.push(:replaced(index, @entries[index]))
+      @entries[index].is_struck = true
+    }
+    :undo => match @edits.pop() else panic("each bearing was added by a change") {
+      :added => _ = @entries.pop()
+      :replaced(index, was) => @entries[index] = was
+    }
   }
+}
+
+// The indexes of the bearings that aren't struck. Only these have a part in the report.
+pub fn Logbook.unstruck(self) -> List<Size> {
+  claim result == range_list(0, @entries.size).filter(index => not @entries[index].is_struck)
+
+  var indexes = List<Size>()
+  for index, entry in @entries {
+    if not entry.is_struck { indexes.push(index) }
+  }
+
+  indexes
 }
 
 pub fn Logbook.ray(self, entry: Entry) -> Ray {
@@ -72,9 +131,13 @@ pub fn Logbook.ray(self, entry: Entry) -> Ray {
   Ray(vec2(F64(landmark.east), F64(landmark.north)), entry.bearing, entry.accuracy)
 }
 
+// A solution's `used` has an item for each unstruck bearing.
 pub fn Logbook.solve(self) -> Outcome {
-  // Every bearing in the log is judged afresh, and no earlier verdict counts.
-  claim identical(result, screening.solve(@entries.map(entry => @ray(entry))))
+  // Every unstruck bearing is judged afresh, in order, and nothing else counts.
+  claim identical(
+    result,
+    screening.solve(@entries.filter(entry => not entry.is_struck).map(entry => @ray(entry))),
+  )
 
-  screening.solve(@entries.map(entry => @ray(entry)))
+  screening.solve(@entries.filter(entry => not entry.is_struck).map(entry => @ray(entry)))
 }

@@ -13,12 +13,16 @@ pub fn entry(book: Logbook, index: Size) -> Text {
   "#{index + 1} {name} {angles.show(logged.bearing)} ±{angles.show(logged.accuracy)}"
 }
 
+pub fn listed(book: Logbook, index: Size) -> Text {
+  if book.entries[index].is_struck { "{entry(book, index)} struck" } else { entry(book, index) }
+}
+
 // Every bearing in order, and then the report.
 pub fn list(book: Logbook) -> Text {
   claim result.ends_with(status(book))
 
   if book.entries.is_empty() { return "The log is empty.\n{status(book)}" }
-  lines = List.filled_by(book.entries.size, index => entry(book, index))
+  lines = List.filled_by(book.entries.size, index => listed(book, index))
   "{lines.join("\n")}\n{status(book)}"
 }
 
@@ -87,34 +91,35 @@ fn unused(used: [Bool]) -> List<Size> {
 
 // The long half-axis is longer than the range to even the furthest landmark whose bearing is used.
 fn is_poor(book: Logbook, solution: Solution) -> Bool {
-  require solution.used.size == book.entries.size
-  claim result == every index, logged in book.entries {
-    if solution.used[index] {
-      solution.fix.ellipse().semi_major > (solution.fix.position - book.ray(logged).origin).length()
+  require solution.used.size == book.unstruck().size
+  claim result == every place, index in book.unstruck() {
+    if solution.used[place] {
+      solution.fix.ellipse().semi_major
+        > (solution.fix.position - book.ray(book.entries[index]).origin).length()
     }
   }
 
   semi_major = solution.fix.ellipse().semi_major
-  for index, logged in book.entries {
-    range = book.ray(logged).range(solution.fix.position)
-    if solution.used[index] and not (semi_major > range) { return false }
+  for place, index in book.unstruck() {
+    range = book.ray(book.entries[index]).range(solution.fix.position)
+    if solution.used[place] and not (semi_major > range) { return false }
   }
 
   true
 }
 
 fn solved(book: Logbook, solution: Solution) -> List<Text> {
-  require solution.used.size == book.entries.size
+  require solution.used.size == book.unstruck().size
 
   // The solution's fix and ellipse come first. Then each bearing that it leaves out has one line,
   // in order, and no other has. Then comes a close call, and last the warning of a poor fix.
-  spec left_out = range_list(0, book.entries.size).filter(index => not solution.used[index])
+  spec left_out = range_list(0, book.unstruck().size).filter(place => not solution.used[place])
   spec verdicts_end = 2 + max(left_out.size, 1)
   spec warning_row = verdicts_end + if solution.is_contested { 1 } else { 0 }
   claim result.size == warning_row + if is_poor(book, solution) { 1 } else { 0 }
   claim result[0] == summary(solution) and result[1] == ellipse(solution.fix.ellipse())
-  claim every row, index in left_out {
-    result[2 + row] == set_aside_line(book, solution.fix, index)
+  claim every row, place in left_out {
+    result[2 + row] == set_aside_line(book, solution.fix, book.unstruck()[place])
   }
 
   claim if left_out.is_empty() { result[2] == "Set aside: none" }
@@ -123,7 +128,8 @@ fn solved(book: Logbook, solution: Solution) -> List<Text> {
 
   var lines: List<Text> = [summary(solution), ellipse(solution.fix.ellipse())]
   aside = unused(solution.used)
-  lines.append(aside.map(index => set_aside_line(book, solution.fix, index)))
+  unstruck = book.unstruck()
+  lines.append(aside.map(place => set_aside_line(book, solution.fix, unstruck[place])))
   if aside.is_empty() { lines.push("Set aside: none") }
   if solution.is_contested {
     lines.push("Close call: another choice of bearings fits about as well, so ask for more.")
@@ -140,7 +146,8 @@ fn solved(book: Logbook, solution: Solution) -> List<Text> {
 pub fn status(book: Logbook) -> Text {
   claim if book.solve() is :solved(solution) { result == solved(book, solution).join("\n") }
   claim result.starts_with("No fix") == (book.solve() is not :solved(_))
-  claim (result == "No fix: it takes at least two bearings.") == (book.entries.size < 2)
+  claim (result == "No fix: it takes at least two bearings.")
+    == (book.entries.count(logged => not logged.is_struck) < 2)
 
   match book.solve() {
     :solved(solution) => solved(book, solution).join("\n")

@@ -1,8 +1,8 @@
 // What each line that the operator enters does.
 import printf
-import unicode
 import ./angles
 import ./calls { Call, Mistake }
+import ./commands { Command, Numbered }
 import ./landmarks
 import ./logbook { BearingInName, Change, Entry, Logbook, NotPicked }
 import ./report
@@ -93,22 +93,59 @@ fn read_entry(book: Logbook, text: Str) -> Entry {
   }
 }
 
-fn read_change(book: Logbook, line: Str) -> Change {
-  spec is_undo = unicode.trim(line).lower_ascii() == "undo"
+// The index of the bearing that has the number, if there is one.
+spec fn index_in(book: Logbook, target: Numbered) -> Size? {
+  if target.digits.parse_digits(10) is some(number) and 1 <= number <= book.entries.size {
+    Size(number - 1)
+  } else {
+    none
+  }
+}
 
-  // Undo is refused only in an empty log.
-  claim if is_undo {
-    if book.entries.is_empty() { fails } else { succeeds and result == :undo }
+fn read_index(book: Logbook, target: Numbered, example: Str) -> Size {
+  claim if index_in(book, target) is some(index) { succeeds and result == index } else { fails }
+
+  if target.digits.parse_digits(10) is some(number) and 1 <= number <= book.entries.size {
+    return number - 1
   }
 
-  // Any other line adds just its own bearing.
-  claim if not is_undo {
-    if entry_in(book, line) is some(entry) { succeeds and result == :add(entry) } else { fails }
+  if target.digits.is_empty() {
+    fail Refusal { why: "the number is missing, as in: {example}" }
   }
 
-  if unicode.trim(line).lower_ascii() != "undo" { return :add(read_entry(book, line)) }
+  fail Refusal { why: "there's no bearing #{target.digits} in the log" }
+}
+
+fn read_strike(book: Logbook, target: Numbered) -> Change {
+  index = read_index(book, target, "strike 2")
+  if not target.rest.is_empty() {
+    fail Refusal { why: "strike takes just a number, but {quote(target.rest)} follows it" }
+  }
+
+  if book.entries[index].is_struck { fail Refusal { why: "#{index + 1} is already struck" } }
+  :strike(index)
+}
+
+fn read_undo(book: Logbook) -> Change {
   if book.entries.is_empty() { fail Refusal { why: "there's no bearing to take back" } }
   :undo
+}
+
+// The change that the line asks for, unless it has to be refused.
+spec fn change_in(book: Logbook, line: Str) -> Change? {
+  match commands.parse(line) {
+    :blank | :list => none
+    :undo => if book.entries.is_empty() { none } else { :undo }
+    :strike(target) => {
+      index = try index_in(book, target)
+      if target.rest.is_empty() and not book.entries[index].is_struck {
+        :strike(index)
+      } else {
+        none
+      }
+    }
+    :bearing => :add(try entry_in(book, line))
+  }
 }
 
 // Makes the change, and says what it did.
@@ -119,6 +156,14 @@ fn carry_out(edit book: Logbook, change: Change) -> Text {
     :add(_) => {
       book.apply(change)
       report.entry(book, book.entries.size - 1)
+    }
+    :strike(index) => {
+      book.apply(change)
+      "Struck {report.entry(book, index)}"
+    }
+    :undo if book.edits.last() is some(:replaced(index, _)) => {
+      book.apply(change)
+      "Restored {report.listed(book, index)}"
     }
     :undo => {
       removed = report.entry(book, book.entries.size - 1)
@@ -133,15 +178,15 @@ pub fn respond(edit book: Logbook, line: Str) -> Reply {
   claim if result is :refuse(_) { identical(book, old book) }
   claim identical(book.landmarks, old book.landmarks)
 
-  spec command = unicode.trim(line).lower_ascii()
-  claim if command == "" { result is :nothing and identical(book, old book) }
-  claim if command == "list" {
+  spec command = commands.parse(line)
+  claim if command is :blank { result is :nothing and identical(book, old book) }
+  claim if command is :list {
     result == :show(report.list(book)) and identical(book, old book)
   }
 
   // Any other line makes just the change that it asks for.
-  claim if command is not "" | "list" {
-    if read_change(old book, line) returns change {
+  claim if command is not :blank | :list {
+    if change_in(old book, line) is some(change) {
       result is :show(_) and book.follows(old book, change)
     } else {
       result is :refuse(_)
@@ -151,13 +196,16 @@ pub fn respond(edit book: Logbook, line: Str) -> Reply {
   // The answer ends with the report on the log as it now stands.
   claim if result is :show(text) { text.ends_with(report.status(book)) }
 
-  match unicode.trim(line).lower_ascii() {
-    "" => :nothing
-    "list" => :show(report.list(book))
-    else => {
-      change = read_change(book, line) catch refusal { return :refuse(refusal.why) }
-      done = carry_out(edit book, change)
-      :show("{done}\n{report.status(book)}")
-    }
+  change = match commands.parse(line) {
+    :blank => return :nothing
+    :list => return :show(report.list(book))
+    :undo => read_undo(book)
+    :strike(target) => read_strike(book, target)
+    :bearing => Change.add(read_entry(book, line))
+  } catch refusal {
+    return :refuse(refusal.why)
   }
+
+  done = carry_out(edit book, change)
+  :show("{done}\n{report.status(book)}")
 }

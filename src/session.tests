@@ -178,3 +178,50 @@ test "list says when the log is empty" {
   var book = example_log([])
   expect answer(edit book, "list") == "The log is empty.\nNo fix: it takes at least two bearings."
 }
+
+fn the_four() -> Logbook {
+  example_log(["tower 22.5 2", "north 132:30 3", "church 74 3", "mill 290 2"])
+}
+
+test "a struck bearing stays listed, and has no part in the report" {
+  var book = the_four()
+  struck = answer(edit book, "STRIKE #2").lines().map(line => Text(line))
+  expect struck[0] == "Struck #2 North Car Park 132.5° ±3.0°"
+  expect struck[1].ends_with("from 2 of 3 bearings") and struck[3].starts_with("Set aside: #4 ")
+  expect struck.size == 5 and struck[4].starts_with("Close call")
+
+  expect answer(edit book, "mast 211 3").starts_with("#5 Radio Mast")
+  expect answer(edit book, "list") == """
+    #1 Water Tower 22.5° ±2.0°
+    #2 North Car Park 132.5° ±3.0° struck
+    #3 St Anne's Church 74.0° ±3.0°
+    #4 Old Mill 290.0° ±2.0°
+    #5 Radio Mast 211.0° ±3.0°
+    Fix: 432101 E, 5620575 N, from 3 of 4 bearings
+    Ellipse (1σ): ±246 m along 29°/209°, ±72 m across
+    Set aside: #4 Old Mill 290.0° ±2.0° misses the ellipse by 16.0σ (limit 3σ)
+    """
+}
+
+test "a refused command says why, and leaves nothing to undo" {
+  var book = the_four()
+  _ = answer(edit book, "strike 2")
+  (line, why) = each(
+    ("strike", "the number is missing, as in: strike 2"),
+    ("strike 0", "there's no bearing #0 in the log"),
+    ("strike 5", "there's no bearing #5 in the log"),
+    ("strike 18446744073709551617", "there's no bearing #18446744073709551617 in the log"),
+    ("strike 2", "#2 is already struck"),
+    ("strike 1 3", "strike takes just a number, but \"3\" follows it"),
+  )
+  expect respond(edit book, line) == :refuse(why)
+  expect answer(edit book, "undo")
+    == "Restored #2 North Car Park 132.5° ±3.0°\n{report.status(the_four())}"
+}
+
+test "strike and a whole number is never a bearing, whatever the landmarks are called" {
+  var book = book_of(["Junction", "Junction 14", "Strike Hill"])
+  expect respond(edit book, each("Junction 14 95", "strike 47 3")) is :refuse(_)
+  expect answer(edit book, "junction 14.0 95").starts_with("#1 Junction 14.0° ±95.0°\n")
+  expect answer(edit book, "strike hill 47 3").starts_with("#2 Strike Hill 47.0° ±3.0°\n")
+}
