@@ -41,8 +41,7 @@ deviation in degrees.
 - With a landmark called Junction 14, `junc 14 95` is refused, since the accuracy may be missing.
   For a bearing of 14° from there, type `junc 14.0 3` or `junc 14 14 3`. That goes for every name
   that fits, so `junction 14 95` is refused even if another landmark is called Junction.
-- Tab completes a name, Up and Ctrl-R recall earlier lines, `undo` takes back the last bearing, and
-  Ctrl-D ends. Nothing is saved.
+- Tab completes a name, Up and Ctrl-R recall earlier lines, and Ctrl-D ends.
 - If the accuracies are honest, the transmitter is inside the ellipse about 39% of the time, and
   inside one three times as wide 99% of the time. That takes several teams round the fox. With only
   two or three, all to one side of it, the 99% is about 94%. Near a landmark, the figures are as
@@ -56,6 +55,21 @@ deviation in degrees.
   a pipe or a file, typing is plain: there's no prompt, Tab or history, and Ctrl-C ends the log.
 - Lines can also be piped in. The exit code is then 1 if any line was refused. It's 2 if the
   landmarks or the input can't be read.
+
+## Putting it right
+
+These commands ignore case, and each answer ends with the usual report. A number may have `#` before
+it.
+
+| Enter | To |
+|-|-|
+| `list` | print every bearing in order, with `struck` after a struck one |
+| `strike 2` | leave #2 out of the report. It stays listed, and no number changes |
+| `correct 2 mill 249 2` | replace #2, in its place, and bring it back if it was struck |
+| `undo` | take back the last change of any kind, as often as you like |
+
+`strike` or `correct` and then a whole number is always a command. For a bearing from Strike Hill,
+type `strike hill 47 3`. Tab doesn't complete the name in a correction.
 
 ## Near a landmark
 

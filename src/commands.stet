@@ -5,7 +5,7 @@ import unicode
 // the command came alone.
 pub data Numbered { digits: Text, rest: Text }
 
-pub type Command = blank | list | undo | strike(Numbered) | bearing
+pub type Command = blank | list | undo | strike(Numbered) | correct(Numbered) | bearing
 
 // Any other word after a command makes the line a bearing, as in: strike hill 47 3.
 fn numbered(words: [Str]) -> Numbered? {
@@ -32,6 +32,7 @@ pub fn parse(line: Str) -> Command {
   verb = words.first() else return :bearing
   match (verb.lower_ascii(), numbered(words[1..])) {
     ("strike", some(target)) => :strike(target)
+    ("correct", some(target)) => :correct(target)
     else => :bearing
   }
 }

@@ -10,7 +10,7 @@ import ./stansfield { Ray }
 pub data Entry { landmark: Size, bearing: Bearing, accuracy: Accuracy, is_struck: Bool = false }
 
 // An index is a place in the logbook's entries.
-pub type Change = add(Entry) | strike(index: Size) | undo
+pub type Change = add(Entry) | strike(index: Size) | correct(index: Size, entry: Entry) | undo
 
 // What a change did, as far as undo needs to know.
 pub type Edit = added | replaced(index: Size, was: Entry)
@@ -61,6 +61,8 @@ pub fn Logbook.allows(self, change: Change) -> Bool {
   match change {
     :add(entry) => entry.landmark < @landmarks.size and not entry.is_struck
     :strike(index) => index < @entries.size and not @entries[index].is_struck
+    :correct(index, entry) =>
+      index < @entries.size and entry.landmark < @landmarks.size and not entry.is_struck
     :undo => not @entries.is_empty()
   }
 }
@@ -83,6 +85,7 @@ pub spec fn Logbook.follows(self, before: Logbook, change: Change) -> Bool {
       :add(entry) => @entries == before.entries + [entry]
       :strike(index) => @entries
         == before.entries.with_item_at(index, Entry { ..before.entries[index], is_struck: true })
+      :correct(index, entry) => @entries == before.entries.with_item_at(index, entry)
       :undo => before.undoes_to(self)
     }
 }
@@ -107,6 +110,7 @@ pub fn Logbook.apply(edit self, change: Change) {
       @edits.push(:replaced(index, @entries[index]))
       @entries[index].is_struck = true
     }
+    :correct(index, entry) => @edits.push(:replaced(index, replace(edit @entries[index], entry)))
     :undo => match @edits.pop() else panic("each bearing was added by a change") {
       :added => _ = @entries.pop()
       :replaced(index, was) => @entries[index] = was

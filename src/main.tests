@@ -138,7 +138,8 @@ test "with only the output piped, typing is plain, and mistakes stay off the cop
   expected = """
     Fox Hunt Log, with 5 landmarks.
     Enter LANDMARK BEARING ACCURACY, as in: tower 47.5 3
-    undo takes back the last bearing, and Ctrl-D ends.
+    Or enter list, strike NUMBER, or correct NUMBER LANDMARK BEARING ACCURACY.
+    undo takes back the last change, and Ctrl-D ends.
 
     #1 Water Tower 0.0° ±2.0°
     No fix: it takes at least two bearings.

@@ -4,13 +4,18 @@ import ./logbook { Logbook }
 import ./screening { Solution }
 import ./stansfield { Ellipse, Fix, Ray }
 
+// A bearing without its number.
+pub fn bearing(book: Logbook, index: Size) -> Text {
+  logged = book.entries[index]
+  name = book.landmarks[logged.landmark].name
+  "{name} {angles.show(logged.bearing)} ±{angles.show(logged.accuracy)}"
+}
+
 // Entries are numbered from 1.
 pub fn entry(book: Logbook, index: Size) -> Text {
   claim result.starts_with("#{index + 1} ")
 
-  logged = book.entries[index]
-  name = book.landmarks[logged.landmark].name
-  "#{index + 1} {name} {angles.show(logged.bearing)} ±{angles.show(logged.accuracy)}"
+  "#{index + 1} {bearing(book, index)}"
 }
 
 pub fn listed(book: Logbook, index: Size) -> Text {

@@ -17,8 +17,9 @@ const form = "Enter LANDMARK BEARING ACCURACY, as in: tower 47.5 3"
 pub fn greeting(book: Logbook, can_complete: Bool) -> Text {
   loaded = book.landmarks.size.with_noun("landmark", "landmarks")
   tab = if can_complete { "Tab completes a name, " } else { "" }
-  keys = "{tab}undo takes back the last bearing, and Ctrl-D ends."
-  "Fox Hunt Log, with {loaded}.\n{form}\n{keys}\n"
+  others = "Or enter list, strike NUMBER, or correct NUMBER LANDMARK BEARING ACCURACY."
+  keys = "{tab}undo takes back the last change, and Ctrl-D ends."
+  "Fox Hunt Log, with {loaded}.\n{form}\n{others}\n{keys}\n"
 }
 
 // What Tab may put in place of the text before the cursor: a name, and a space for the bearing.
@@ -126,6 +127,11 @@ fn read_strike(book: Logbook, target: Numbered) -> Change {
   :strike(index)
 }
 
+fn read_correction(book: Logbook, target: Numbered) -> Change {
+  index = read_index(book, target, "correct 2 tower 47.5 3")
+  :correct(index, read_entry(book, target.rest))
+}
+
 fn read_undo(book: Logbook) -> Change {
   if book.entries.is_empty() { fail Refusal { why: "there's no bearing to take back" } }
   :undo
@@ -144,6 +150,7 @@ spec fn change_in(book: Logbook, line: Str) -> Change? {
         none
       }
     }
+    :correct(target) => :correct(try index_in(book, target), try entry_in(book, target.rest))
     :bearing => :add(try entry_in(book, line))
   }
 }
@@ -160,6 +167,11 @@ fn carry_out(edit book: Logbook, change: Change) -> Text {
     :strike(index) => {
       book.apply(change)
       "Struck {report.entry(book, index)}"
+    }
+    :correct(index, _) => {
+      was = report.bearing(book, index)
+      book.apply(change)
+      "Corrected {report.entry(book, index)}, was {was}"
     }
     :undo if book.edits.last() is some(:replaced(index, _)) => {
       book.apply(change)
@@ -201,6 +213,7 @@ pub fn respond(edit book: Logbook, line: Str) -> Reply {
     :list => return :show(report.list(book))
     :undo => read_undo(book)
     :strike(target) => read_strike(book, target)
+    :correct(target) => read_correction(book, target)
     :bearing => Change.add(read_entry(book, line))
   } catch refusal {
     return :refuse(refusal.why)

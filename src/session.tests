@@ -13,31 +13,82 @@ test "undo takes back the last bearing, and shows the fix as it was" {
 }
 
 type Team = south | west | farm | nowhere
-type Step = call(Team, degrees: u8) | mistyped | blank | undo
+type Number = Int where 0 <= it <= 4
+
+type Step =
+  | call(Team, degrees: u8)
+  | strike(Number)
+  | correct(Number, Team, degrees: u8)
+  | list
+  | mistyped
+  | blank
+  | undo
+
 type Steps = List<Step> where it.size <= 20
 
-test "whatever was taken back or refused, the log is as if only the rest was typed" (steps: Steps) {
-  var book = new_book(), standing = List<Text>()
+// The model's log has each bearing as it was typed.
+data Typed { line: Text, is_struck: Bool = false }
+
+fn typed_call(team: Team, degrees: u8) -> Typed { Typed { line: "{team.name} {degrees} 5" } }
+
+fn new_log(rows: [Typed]) -> Logbook {
+  var book = new_book()
+  for row in rows { _ = answer(edit book, row.line) }
+  book
+}
+
+// What a new log of the unstruck bearings reports, but with each one's own number.
+fn model_report(rows: [Typed]) -> Text {
+  var text = report.status(new_log(rows.filter(row => not row.is_struck)))
+  for index, row in reverse rows {
+    new_number = rows[..index + 1].count(earlier => not earlier.is_struck)
+    if not row.is_struck { text = text.replace("#{new_number} ", "#{index + 1} ") }
+  }
+
+  text
+}
+
+test "whatever was changed or refused, the log is as if only the rest was typed" (steps: Steps) {
+  var book = new_book(), rows = List<Typed>(), versions = List<List<Typed>>()
   for step in steps {
     line: Text = match step {
-      :call(team, degrees) => "{team.name} {degrees} 5"
+      :call(team, degrees) => typed_call(team, degrees).line
+      :strike(number) => "strike {number}"
+      :correct(number, team, degrees) => "correct {number} {typed_call(team, degrees).line}"
+      :list => "list"
       :mistyped => "south 1o 5"
       :blank => " "
       :undo => "undo"
     }
 
     reply = respond(edit book, line)
-    match step {
-      :call(:nowhere, _) | :mistyped => expect reply is :refuse(_)
-      :call(_, _) => standing.push(line)
-      :blank => expect reply is :nothing
-      :undo => expect (standing.pop() is none) == (reply is :refuse(_))
+    expect (reply is :nothing) == (step is :blank)
+    expect (reply is :refuse(_)) == match step {
+      :call(:nowhere, _) | :correct(_, :nowhere, _) | :mistyped => true
+      :strike(number) => not (1 <= number <= rows.size) or rows[number - 1].is_struck
+      :correct(number, _, _) => not (1 <= number <= rows.size)
+      :undo => rows.is_empty()
+      :call(_, _) | :list | :blank => false
     }
 
-    var fresh = new_book()
-    for kept in standing { expect respond(edit fresh, kept) is :show(_) }
-    expect book.entries == fresh.entries
-    if reply is :show(text) { expect text.cut('\n').1 == report.status(fresh) }
+    if reply is :show(text) {
+      if step is not :undo | :list { versions.push(rows) }
+      match step {
+        :call(team, degrees) => rows.push(typed_call(team, degrees))
+        :strike(number) => rows[number - 1].is_struck = true
+        :correct(number, team, degrees) => rows[number - 1] = typed_call(team, degrees)
+        :undo => rows = versions.pop() else panic("a log with a bearing has an earlier version")
+        :list | :mistyped | :blank => {}
+      }
+
+      echoed = if step is :list { max(rows.size, 1) } else { 1 }
+      expect text.lines()[echoed..].join("\n") == model_report(rows)
+    }
+
+    fresh = new_log(rows)
+    expect book.entries == List.filled_by(rows.size, index => {
+      Entry { ..fresh.entries[index], is_struck: rows[index].is_struck }
+    })
   }
 }
 
@@ -213,6 +264,11 @@ test "a refused command says why, and leaves nothing to undo" {
     ("strike 18446744073709551617", "there's no bearing #18446744073709551617 in the log"),
     ("strike 2", "#2 is already struck"),
     ("strike 1 3", "strike takes just a number, but \"3\" follows it"),
+    ("correct", "the number is missing, as in: correct 2 tower 47.5 3"),
+    ("correct 1", "something is missing. {form}"),
+    ("correct 5 mill 249 2", "there's no bearing #5 in the log"),
+    ("correct 1 park 20 2", "\"park\" could be North Car Park or South Car Park"),
+    ("correct 1 tower 20 0", "\"0\" isn't an accuracy from 0.1 to 180 degrees. {form}"),
   )
   expect respond(edit book, line) == :refuse(why)
   expect answer(edit book, "undo")
@@ -224,4 +280,49 @@ test "strike and a whole number is never a bearing, whatever the landmarks are c
   expect respond(edit book, each("Junction 14 95", "strike 47 3")) is :refuse(_)
   expect answer(edit book, "junction 14.0 95").starts_with("#1 Junction 14.0° ±95.0°\n")
   expect answer(edit book, "strike hill 47 3").starts_with("#2 Strike Hill 47.0° ±3.0°\n")
+}
+
+test "a correction is refused if its bearing could be the rest of a name" {
+  var book = book_of(["Junction", "Junction 14"])
+  _ = answer(edit book, "junction 20 2")
+  expect respond(edit book, "correct 1 Junction 14 95") is :refuse(why)
+    and why.contains("the accuracy may be missing")
+}
+
+// The answer has a line that starts with each of these, and no other but the ellipse's.
+fn expect_lines(text: Str, starts: [Str]) {
+  lines = text.lines().filter(line => not line.starts_with("Ellipse"))
+  expect lines.size == starts.size
+  for index, start in starts { expect lines[index].starts_with(start) }
+}
+
+test "a correction replaces a bearing, and undo takes back one change at a time" {
+  var book = the_four()
+  expect_lines(answer(edit book, "correct 4 mill 249 2"), [
+    "Corrected #4 Old Mill 249.0° ±2.0°, was Old Mill 290.0° ±2.0°",
+    "Fix: 432071 E, 5620526 N, from 4 of 4 bearings",
+    "Set aside: none",
+  ])
+  expect_lines(answer(edit book, "undo"), [
+    "Restored #4 Old Mill 290.0° ±2.0°",
+    "Fix: 432071 E, 5620522 N, from 3 of 4 bearings",
+    "Set aside: #4 ",
+  ])
+  expect answer(edit book, "undo").starts_with("Took back #4 Old Mill 290.0° ±2.0°\n")
+}
+
+test "a correction brings back a struck bearing, in its place in the order" {
+  var book = example_log(["tower 22.5 2", "mill 290 2", "north 132:30 3"])
+  before = report.status(book)
+  expect_lines(before, ["Fix: 432761 E, 5622169 N, from 2 of 3", "Set aside: #3 ", "Close call"])
+  expect_lines(answer(edit book, "strike 2"), [
+    "Struck #2 Old Mill 290.0° ±2.0°",
+    "Fix: 432068 E, 5620496 N, from 2 of 2",
+    "Set aside: none",
+  ])
+  expect answer(edit book, "correct 2 mill 290 2")
+    == "Corrected #2 Old Mill 290.0° ±2.0°, was Old Mill 290.0° ±2.0°\n{before}"
+  expect answer(edit book, "undo").starts_with("Restored #2 Old Mill 290.0° ±2.0° struck\n")
+  expect answer(edit book, "strike 1")
+    == "Struck #1 Water Tower 22.5° ±2.0°\nNo fix: it takes at least two bearings."
 }
