@@ -123,10 +123,38 @@ fn restore(known: [Landmark], records: [Record]) -> Logbook {
   replay(known, standing)
 }
 
+fn is_torn_heading(contents: [u8]) -> Bool {
+  if contents.size > heading.size or contents == heading.bytes { return false }
+  for at, byte in contents {
+    if byte != 0 and byte != heading[at] { return false }
+  }
+
+  true
+}
+
+// How much of the file is left without what a crash tore. Each line is synced before the next is
+// written, so only the last can be torn: it stops short, or has zeros where the disk lost a part.
+// One that lacks only its newline is kept, since an editor may have dropped that.
+pub fn intact_size(contents: [u8]) -> Size {
+  claim result <= contents.size
+
+  if contents.is_empty() or is_torn_heading(contents) { return 0 }
+  start = (contents[..contents.size - 1].find_last('\n') else return contents.size) + 1
+  last = contents[start..]
+  is_torn = last.has(0) or (not last.ends_with("\n") and read_line(last) is none)
+  if is_torn { start } else { contents.size }
+}
+
+// What an intact file needs before a record can be added.
+pub fn missing_end(contents: [u8]) -> Text {
+  if contents.is_empty() { heading } else if contents.ends_with("\n") { "" } else { "\n" }
+}
+
+// `contents` is the intact part of the file.
 pub fn read(known: [Landmark], contents: [u8]) -> Logbook {
+  if contents.is_empty() or contents == heading.bytes { return Logbook(known) }
   body = contents.strip_prefix(heading) else fail InvalidHunt { message: "it isn't a hunt log" }
   var records = List<Record>()
-  if body.is_empty() { return Logbook(known) }
   for text in (body.strip_suffix("\n") else body).split('\n') {
     records.push(read_line(text) else fail nonsense_at(records.size))
   }

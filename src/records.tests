@@ -18,8 +18,12 @@ fn hunt(names: [Str], changes: [Change]) -> (Logbook, Text) {
   (book, text)
 }
 
+fn reopen(names: [Str], contents: [u8]) -> Logbook {
+  read(named(names), contents[..intact_size(contents)])
+}
+
 fn problem(names: [Str], contents: [u8]) -> Text {
-  _ = read(named(names), contents) catch e { return e.message }
+  _ = reopen(names, contents) catch e { return e.message }
   "none"
 }
 
@@ -53,7 +57,7 @@ test "a hunt reads back, with all that undo needs, whatever its names" (steps: S
   names: List<Str> = ["Mill", "The \"Mill\" \\ \{café}", odd]
   if names[..2].has(odd) { return }
   (book, text) = hunt(names, changes_in(steps))
-  expect read(named(names), text) == book
+  expect reopen(names, text) == book
 }
 
 test "a name may go just if no undo could bring it back" (steps: Steps) {
@@ -106,4 +110,49 @@ test "a line that makes no sense is refused, wherever it is, and even if it's un
 test "another kind of file isn't a hunt log" {
   text = each("name,east,north\nMill,0,0\n", "hello", "\n", "foxlog hunt, format 12\n")
   expect problem(["Mill"], text) == "it isn't a hunt log"
+}
+
+// What a crash can leave of a write: it's cut anywhere, and zeros may stand for either end of it.
+fn torn_forms(written: [u8]) -> List<List<u8>> {
+  var forms = List<List<u8>>()
+  for size in 0..=written.size {
+    for split in 0..=size {
+      forms.push(concat([written[..split], List.filled(size - split, u8(0))]))
+      forms.push(concat([List.filled(split, u8(0)), written[split..size]]))
+    }
+  }
+
+  forms
+}
+
+test "however the last line is torn, its change is there whole or not at all" {
+  names: List<Str> = ["Café", "Café Royal"]
+  earlier = List.filled(12, Change.add(entry(0)))
+  change = each(Change.add(entry(1)), Change.strike(11), Change.correct(0, entry(1)), Change.undo)
+  (before, start) = hunt(names, earlier)
+  (after, whole) = hunt(names, earlier + [change])
+  written = whole.bytes[start.size..]
+  for form in torn_forms(written) {
+    contents = concat([start, form])
+    is_whole = form == written or form == written[..written.size - 1]
+    expect reopen(names, contents) == if is_whole { after } else { before }
+
+    intact = contents[..intact_size(contents)]
+    expect concat([intact, missing_end(intact)]) == if is_whole { whole.bytes } else { start.bytes }
+  }
+}
+
+test "a torn heading starts a new hunt" {
+  for form in torn_forms(heading) {
+    expect reopen(["Mill"], form).entries.is_empty()
+    intact = form[..intact_size(form)]
+    expect concat([intact, missing_end(intact)]) == heading.bytes
+  }
+}
+
+test "a crash doesn't explain a torn line in the middle, or a file of zeros" {
+  (_, start) = hunt(["Mill"], [:add(entry(0))])
+  torn = each(`{"change":"un`, "\u{0}\u{0}do\"}")
+  expect problem(["Mill"], "{start}{torn}\n{line(:undo)}") == "line 3 makes no sense"
+  expect problem(["Mill"], List.filled(start.size, u8(0))) == "it isn't a hunt log"
 }
