@@ -51,7 +51,7 @@ deviation in degrees.
   others if it were let in.
 - "Poor fix" means that the ellipse's long half-axis is longer than the range to the furthest
   landmark in use. Ask for a bearing from the side.
-- To keep a copy, run `out/foxlog example/landmarks.csv | tee hunt.txt`. Whenever the output goes to
+- To keep a copy of the answers, run `out/foxlog example/landmarks.csv | tee hunt.txt`. Whenever the output goes to
   a pipe or a file, typing is plain: there's no prompt, Tab or history, and Ctrl-C ends the log.
 - Lines can also be piped in. The exit code is then 1 if any line was refused. It's 2 if the
   landmarks or the input can't be read.
@@ -70,6 +70,34 @@ it.
 
 `strike` or `correct` and then a whole number is always a command. For a bearing from Strike Hill,
 type `strike hill 47 3`. Tab doesn't complete the name in a correction.
+
+## Keeping the hunt
+
+    out/foxlog example/landmarks.csv --log hunt.log
+
+This keeps the hunt in hunt.log, whether you type or pipe. Without `--log`, nothing is written. A
+missing or empty file starts a new hunt. Otherwise it prints `Resumed:` and the list, you carry on
+where you stopped, and `undo` still reaches back to the start.
+
+- Each change is on disk before it's answered, and is refused if it can't be saved. If the file is
+  moved, replaced or added to during a run, changes are refused until you start again.
+- You can edit the landmarks between runs. A saved bearing belongs to the landmark with that very
+  name, and uses its present coordinates.
+- It refuses to start if a name has gone that the log has, or that `undo` could bring back. It also
+  refuses if the file can't be read or written, isn't a hunt log, has a line that makes no sense, or
+  is in use by another run. It then says why, exits with 2, and leaves the file untouched.
+
+The file is plain text, in UTF-8. After its heading, each change adds one line of JSON, with angles
+in degrees. An `undo` takes back the latest change above it that still stands.
+
+    foxlog hunt, format 1
+    {"change":"add","number":1,"landmark":"Water Tower","bearing":22.5,"accuracy":2.0}
+    {"change":"strike","number":1}
+    {"change":"correct","number":1,"landmark":"Old Mill","bearing":359.9,"accuracy":0.1}
+    {"change":"undo"}
+
+A crash can tear the last line. So that one is dropped if it has zero bytes in it, or if it has no
+newline and can't be read. If you rename a landmark, you can rename it here too, between runs.
 
 ## Near a landmark
 

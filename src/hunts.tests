@@ -4,6 +4,16 @@ import vectors { vec2 }
 import ./angles { Accuracy }
 import ./stansfield { Fix, Point, Ray }
 
+pub const example = """
+  name,east,north
+  Water Tower,431200,5618400
+  North Car Park,430100,5622300
+  South Car Park,432900,5617100
+  Old Mill,434600,5621500
+  St Anne's Church,428700,5619600
+  Radio Mast,433800,5623400
+  """
+
 pub fn ray(east: F64, north: F64, degrees: F64, accuracy: F64) -> Ray {
   tenths = (degrees * 10.0).round().to_int() else panic("the bearing is finite")
   sigma = (accuracy * 10.0).round().to_int() else panic("the accuracy is finite")

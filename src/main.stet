@@ -1,6 +1,7 @@
-// foxlog LANDMARKS
+// foxlog LANDMARKS [--log FILE]
 //
-// Loads the landmarks, and then answers each line that's typed at a terminal or piped in.
+// Loads the landmarks and any saved hunt, and then answers each line that's typed at a terminal or
+// piped in.
 import cli
 import io
 import screen_io { ScreenIo }
@@ -8,23 +9,31 @@ import system
 import terminal
 import extra/prompt
 import extra/term_ui { Completions }
+import ./hunt_file { Journal }
 import ./landmarks { InvalidList }
 import ./logbook { Logbook }
+import ./records { InvalidHunt }
 import ./session
 
 // Logs the bearings of a fox hunt, and prints the fix after each one.
 data Options {
   landmarks: cli.File,  // a CSV file with the columns name, east and north, in metres
+  log: cli.File?,       // keep the hunt in FILE, and carry on from what it has
 }
 
-Options is cli.Cli { landmarks as "LANDMARKS" }
+Options is cli.Cli { landmarks as "LANDMARKS", log as "--log FILE" }
 
 fn complain(exit_code: u8, message: Str) -> u8 {
   io.report(exit_code, "foxlog: {system.unquoted_line(message)}")
 }
 
+fn print_resumed(book: Logbook) {
+  if session.resumed(book) is some(text) { Console.print(text) }
+}
+
 // A refused line doesn't stop the rest, but it makes the exit code 1.
 fn run_piped(edit book: Logbook) -> u8 {
+  print_resumed(book)
   var exit_code: u8 = 0, line_number = 0
   io.each_stdin_line(line => {
     line_number += 1
@@ -49,6 +58,7 @@ fn answer_typed(edit book: Logbook, line: Str) {
 // There's no prompt, since it could reach the screen before the last answer does.
 fn run_with_plain_typing(edit book: Logbook) -> u8 {
   Console.print(session.greeting(book, can_complete: false))
+  print_resumed(book)
   io.each_stdin_line(line => answer_typed(edit book, line.utf8_lossy()))
   0
 }
@@ -57,6 +67,7 @@ fn run_at_terminal(edit book: Logbook) -> u8 {
   var input = prompt.Input.new("fox> ", [])
   terminal.prompt(screen => with ScreenIo = screen {
     Console.print(session.greeting(book, can_complete: true))
+    print_resumed(book)
     loop {
       typed = match input.read(complete: before => {
         Completions { start: 0, candidates: session.completions(book, before) }
@@ -85,13 +96,23 @@ fn run(edit book: Logbook) -> u8 {
   if Terminal.is_terminal(:error) { run_with_plain_typing(edit book) } else { run_piped(edit book) }
 }
 
+fn run_with_file(path: Path, known: [landmarks.Landmark]) -> u8 {
+  var (book, file) = hunt_file.open(path, known) catch InvalidHunt(e) {
+    return complain(2, "{path}: {e.message}")
+  }
+
+  with Journal = take file { run(edit book) }
+}
+
 fn main() -> u8 {
   options = cli.read<Options>("foxlog") catch e { return cli.report(e) }
   path = options.landmarks.path()
   text = io.read_text(path) catch e { return complain(2, "{e}") }
-  var book = Logbook(landmarks.parse(text)) catch InvalidList(e) {
-    return complain(2, "{path}: {e.message}")
+  known = landmarks.parse(text) catch InvalidList(e) { return complain(2, "{path}: {e.message}") }
+  if options.log is some(log) {
+    return run_with_file(log.path(), known) catch e { complain(2, "{e}") }
   }
 
+  var book = Logbook(known)
   run(edit book) catch e { complain(2, "{e}") }
 }

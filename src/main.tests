@@ -1,6 +1,10 @@
 // These tests run the real main on a simulated machine.
 import extra/tui
-import server/scenarios { CommandResult, HostProcess, becomes_true, run_command, start_command }
+import server/scenarios {
+  CommandResult, HostProcess, becomes_true, main_host, read_file, run_command, start_command,
+  write_file,
+}
+import ./hunts { example }
 
 const places = """
   name,east,north
@@ -12,7 +16,11 @@ const places = """
   """
 
 fn with_tool(scene: fn()) {
-  files = [("places.csv", places), ("twice.csv", "name,east,north\nMill,0,0\nmill,1,1")]
+  files = [
+    ("places.csv", places),
+    ("example.csv", example),
+    ("twice.csv", "name,east,north\nMill,0,0\nmill,1,1"),
+  ]
   scenarios.run(main, autostart: false, files: files.map(x => (x.0, x.1.bytes)), scene)
 }
 
@@ -152,5 +160,143 @@ test "with only the output piped, typing is plain, and mistakes stay off the cop
     app.close_input()
     expect app.wait_for_exit(1s) == 0
     expect app.stdout() == expected
+  })
+}
+
+const kept = "example.csv --log hunt.log"
+const the_four = "tower 22.5 2\nnorth 132:30 3\nchurch 74 3\nmill 290 2\n"
+const four_listed = """
+  #1 Water Tower 22.5° ±2.0°
+  #2 North Car Park 132.5° ±3.0°
+  #3 St Anne's Church 74.0° ±3.0°
+  #4 Old Mill 290.0° ±2.0°
+  """
+
+// Carries on with the kept hunt, and returns what's printed. No line may be refused.
+fn resume(input: Str = "") -> Text {
+  result = run_command(kept, input: input)
+  expect result.exit_code == 0 and result.stderr == ""
+  result.stdout
+}
+
+fn files_now() -> Map<Text, List<u8>> { main_host().edit_disk(disk => copy disk.files) }
+
+// Returns the reason that's given.
+fn refusal_to_start(arguments: Str) -> Text {
+  before = files_now()
+  result = run_command(arguments, input: "mast 211 3\n")
+  expect result.exit_code == 2 and result.stdout == "" and files_now() == before
+  result.stderr
+}
+
+test "without --log, nothing is written" with scenarios {
+  with_tool(() => {
+    before = files_now()
+    expect run_command("example.csv", input: "{the_four}strike 2\n").exit_code == 0
+    expect files_now() == before
+  })
+}
+
+test "a missing or empty file starts a new hunt, with the usual answers" with scenarios {
+  with_tool(() => {
+    if each(false, true) { write_file("hunt.log", "") }
+    expect resume(the_four) == run_command("example.csv", input: the_four).stdout
+  })
+}
+
+test "a killed hunt carries on where it stopped, and undo reaches back to its start"
+    with scenarios {
+  with_tool(() => {
+    app = start_command(kept)
+    app.type_text("{the_four}strike 2\nmast 211 3\npark 20 2\n")
+    expect becomes_true(1s, () => app.stderr().contains("could be"))
+    app.signal(:kill)
+    _ = app.wait_for_exit(1s)
+
+    second = resume("undo\nundo\n")
+    expect second.starts_with("""
+      Resumed:
+      #1 Water Tower 22.5° ±2.0°
+      #2 North Car Park 132.5° ±3.0° struck
+      #3 St Anne's Church 74.0° ±3.0°
+      #4 Old Mill 290.0° ±2.0°
+      #5 Radio Mast 211.0° ±3.0°
+      Fix: 432101 E, 5620575 N, from 3 of 4 bearings
+      Ellipse (1σ): ±246 m along 29°/209°, ±72 m across
+      Set aside: #4 Old Mill 290.0° ±2.0° misses the ellipse by 16.0σ (limit 3σ)
+
+      Took back #5 Radio Mast
+      """)
+    expect second.contains("\n\nRestored #2 North Car Park 132.5° ±3.0°\n")
+    expect resume("undo\n".repeat(4)).starts_with("Resumed:\n{four_listed}\nFix: ")
+    expect resume() == ""
+  })
+}
+
+test "a saved bearing follows its landmark's name, and the name mustn't go" with scenarios {
+  with_tool(() => {
+    _ = resume(the_four)
+    rows = example.replace("431200", "431300").lines()[1..].reversed().join("\n")
+    edited = "name,east,north\nNew Barn,430000,5620000\n{rows}"
+    write_file("example.csv", edited)
+    expect resume("correct 4 mast 211 3\n")
+      .starts_with("Resumed:\n{four_listed}\nFix: 432149 E, 5620488 N, from 3 of 4 bearings\n")
+
+    write_file("example.csv", edited.replace("Old Mill", "Old Mill Farm"))
+    expect refusal_to_start(kept)
+      == "foxlog: hunt.log: the hunt needs landmarks that are no longer listed: \"Old Mill\"\n"
+  })
+}
+
+test "it doesn't start on a file that it can't use" with scenarios {
+  with_tool(() => {
+    _ = resume(the_four)
+    saved = read_file("hunt.log") else panic("the hunt was saved")
+    write_file("folder/hunt.log", saved)
+    write_file("locked.log", saved)
+    main_host().edit_disk(disk => disk.denied = ["locked.log"])
+
+    // Its torn end is left alone too.
+    var lines = saved.lines()
+    lines.insert(3, "nonsense")
+    write_file("damaged.log", "{lines.join("\n")}\n\{\"cha")
+
+    for (file, why) in [
+      ("example.csv", "example.csv: it isn't a hunt log"),
+      ("folder", "\"folder\": it's a folder"),
+      ("nowhere/hunt.log", "\"nowhere/hunt.log\": no such file or folder"),
+      ("locked.log", "\"locked.log\": access is denied"),
+      ("damaged.log", "damaged.log: line 4 makes no sense"),
+    ] {
+      expect refusal_to_start("example.csv --log {file}") == "foxlog: {why}\n"
+    }
+  })
+}
+
+test "a hunt that another run has open is refused, until that run is killed" with scenarios {
+  with_tool(() => {
+    app = start_command(kept)
+    app.type_text(the_four)
+    expect becomes_true(1s, () => app.stdout().contains("#4 "))
+    expect refusal_to_start(kept) == "foxlog: hunt.log: it's in use by another run\n"
+
+    app.signal(:kill)
+    _ = app.wait_for_exit(1s)
+    expect resume().starts_with("Resumed:\n{four_listed}\n")
+  })
+}
+
+test "a typed hunt is kept too, and resumes after the greeting" with scenarios {
+  with_tool(() => {
+    _ = resume("tower 22.5 2\n")
+    app = start_command(kept, has_piped_output: each(false, true), has_terminal: true)
+    expect becomes_true(1s, () => app.stdout().contains("No fix"))
+    expect app.stdout().replace("\r", "").contains("Ctrl-D ends.\n\nResumed:\n#1 Water Tower")
+
+    app.type_text("strike 1\r")
+    expect becomes_true(1s, () => app.stdout().contains("Struck #1"))
+    app.signal(:kill)
+    _ = app.wait_for_exit(1s)
+    expect resume().starts_with("Resumed:\n#1 Water Tower 22.5° ±2.0° struck\n")
   })
 }

@@ -1,7 +1,7 @@
 import random
 import vectors { vec2 }
 import ./calls
-import ./hunts { degrees_to, ellipses_to, is_facing_away }
+import ./hunts { degrees_to, ellipses_to, example, is_facing_away }
 import ./landmarks
 
 // These all look at (0, 0) on the bearings 0°, 90°, 225° and 180°.
@@ -14,16 +14,6 @@ fn status_after(lines: [Str]) -> Text {
   for line in lines { book.enter(calls.parse(line)) }
   status(book)
 }
-
-const example = """
-  name,east,north
-  Water Tower,431200,5618400
-  North Car Park,430100,5622300
-  South Car Park,432900,5617100
-  Old Mill,434600,5621500
-  St Anne's Church,428700,5619600
-  Radio Mast,433800,5623400
-  """
 
 fn example_log(lines: [Str]) -> Logbook {
   var book = Logbook(landmarks.parse(example))

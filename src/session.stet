@@ -3,8 +3,10 @@ import printf
 import ./angles
 import ./calls { Call, Mistake }
 import ./commands { Command, Numbered }
+import ./hunt_file { Journal }
 import ./landmarks
 import ./logbook { BearingInName, Change, Entry, Logbook, NotPicked }
+import ./records
 import ./report
 
 pub type Reply = nothing | show(Text) | refuse(Text)
@@ -20,6 +22,11 @@ pub fn greeting(book: Logbook, can_complete: Bool) -> Text {
   others = "Or enter list, strike NUMBER, or correct NUMBER LANDMARK BEARING ACCURACY."
   keys = "{tab}undo takes back the last change, and Ctrl-D ends."
   "Fox Hunt Log, with {loaded}.\n{form}\n{others}\n{keys}\n"
+}
+
+// What's printed before the first line is read, if the log already has bearings.
+pub fn resumed(book: Logbook) -> Text? {
+  if book.entries.is_empty() { none } else { "Resumed:\n{report.list(book)}\n" }
 }
 
 // What Tab may put in place of the text before the cursor: a name, and a space for the bearing.
@@ -217,6 +224,14 @@ pub fn respond(edit book: Logbook, line: Str) -> Reply {
     :bearing => Change.add(read_entry(book, line))
   } catch refusal {
     return :refuse(refusal.why)
+  }
+
+  match Journal.save(records.record_of(book, change)) {
+    :saved => {}
+    :failed(why) => return :refuse("the change couldn't be saved: {why}")
+
+    // The change might be in the file or not, so neither answer would be true.
+    :timed_out | :canceled | :malformed => panic("nothing interrupts a save")
   }
 
   done = carry_out(edit book, change)

@@ -1,3 +1,5 @@
+import ./hunts { example }
+
 fn new_book() -> Logbook {
   Logbook(landmarks.parse("name,east,north\nSouth,0,-1000\nWest,-3000,0\nUndo Farm,1000,1000"))
 }
@@ -188,16 +190,6 @@ test "a refusal names the best fit that has the bearing, and offers one that no 
     "14 is part of the name \"Km 14\", so the accuracy may be missing. If the bearing is 14, type it as 14.00"
   )
 }
-
-const example = """
-  name,east,north
-  Water Tower,431200,5618400
-  North Car Park,430100,5622300
-  South Car Park,432900,5617100
-  Old Mill,434600,5621500
-  St Anne's Church,428700,5619600
-  Radio Mast,433800,5623400
-  """
 
 // What the line is answered with. It mustn't be refused.
 fn answer(edit book: Logbook, line: Str) -> Text {
