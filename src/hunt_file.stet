@@ -21,8 +21,20 @@ default Journal = Nowhere {}
 // The file is locked until this is dropped. `end` is where its last saved line ends.
 pub type HuntFile { log: io.Appender, end: Size }
 
-// Nothing is written until the whole file has been accepted.
+// Cuts off what a crash left, and readies the file for the next line. A run that was killed may
+// have left a line that isn't on disk yet, so this syncs even if nothing is wrong.
+fn mend(edit log: io.Appender, intact: [u8]) {
+  if intact.size < log.size { log.cut_to(intact.size) }
+  log.add(records.missing_end(intact))
+  log.sync()
+}
+
 pub fn open(path: Path, known: [Landmark]) -> (Logbook, HuntFile) {
+  // Nothing is written until the whole file has been accepted.
+  claim before mend(_, intact) { records.read(known, intact) returned _ }
+  claim never uses files except [files.read, io.open_appender, mend, io.remove]
+
+  was_missing = io.stat_no_follow(path) is none
   var log = io.open_appender(path, wait: 0s) catch io.Error { reason: :busy, .. } {
     fail InvalidHunt { message: "it's in use by another run" }
   }
@@ -30,11 +42,11 @@ pub fn open(path: Path, known: [Landmark]) -> (Logbook, HuntFile) {
   contents = log.file.read_all()
   intact = contents[..records.intact_size(contents)]
   book = records.read(known, intact)
+  mend(edit log, intact) catch e {
+    if was_missing and contents.is_empty() { io.remove(path) }
+    fail e
+  }
 
-  // A run that was killed may have left a line that isn't on disk yet, so this always syncs.
-  if intact.size < contents.size { log.cut_to(intact.size) }
-  log.add(records.missing_end(intact))
-  log.sync()
   (book, HuntFile { end: log.size, log })
 }
 

@@ -1,8 +1,8 @@
 // These tests run the real main on a simulated machine.
 import extra/tui
 import server/scenarios {
-  CommandResult, HostProcess, becomes_true, main_host, read_file, run_command, start_command,
-  write_file,
+  CommandResult, HostProcess, becomes_true, check_all_or_nothing, check_concurrent, main_host,
+  power_loss, read_file, run_command, set_disk_fault, start_command, write_file,
 }
 import ./hunts { example }
 
@@ -179,7 +179,12 @@ fn resume(input: Str = "") -> Text {
   result.stdout
 }
 
-fn files_now() -> Map<Text, List<u8>> { main_host().edit_disk(disk => copy disk.files) }
+// The fake disk keeps a file that was removed while it was open, under a key that no path can have.
+fn files_now() -> Map<Text, List<u8>> {
+  var files = main_host().edit_disk(disk => copy disk.files)
+  files.retain((path, _) => not path.starts_with("\u{0}"))
+  files
+}
 
 // Returns the reason that's given.
 fn refusal_to_start(arguments: Str) -> Text {
@@ -298,5 +303,104 @@ test "a typed hunt is kept too, and resumes after the greeting" with scenarios {
     app.signal(:kill)
     _ = app.wait_for_exit(1s)
     expect resume().starts_with("Resumed:\n#1 Water Tower 22.5° ±2.0° struck\n")
+  })
+}
+
+test "a change that can't be saved is refused, and the hunt goes on once it can" with scenarios {
+  with_tool(() => {
+    app = start_command(kept)
+    app.type_text(the_four)
+    expect becomes_true(1s, () => app.stdout().contains("#4 "))
+
+    set_disk_fault(each(:full, :error))
+    app.type_text("{each("mast 211 3", "strike 2", "correct 4 mill 249 2", "undo")}\n")
+    expect becomes_true(1s, () => app.stderr().contains("line 5: the change couldn't be saved: "))
+
+    set_disk_fault(:ok)
+    app.type_text("south 350 5\nlist\n")
+    app.close_input()
+    expect app.wait_for_exit(1s) == 1
+    five_listed = "{four_listed}\n#5 South Car Park 350.0° ±5.0°\nFix: "
+    expect app.stdout().contains(five_listed)
+
+    power_loss()
+    expect resume().starts_with("Resumed:\n{five_listed}")
+  })
+}
+
+test "a new hunt that can't be written leaves the folder as it was" with scenarios {
+  with_tool(() => {
+    if each(false, true) { write_file("hunt.log", "") }
+    set_disk_fault(each(:full, :error))
+    expect refusal_to_start(kept).starts_with("foxlog: \"hunt.log\": ")
+  })
+}
+
+test "the hunt carries on after a torn or unended last line" with scenarios {
+  with_tool(() => {
+    _ = resume(the_four)
+    saved = read_file("hunt.log") else panic("the hunt was saved")
+    write_file("hunt.log", each("{saved}\{\"cha", "{saved}\u{0}\u{0}\"}\n", Text(saved.trim_end())))
+    _ = resume("mast 211 3\n")
+    expect resume().starts_with("Resumed:\n{four_listed}\n#5 Radio Mast 211.0° ±3.0°\nFix: ")
+  })
+}
+
+// What a run prints as it resumes a hunt that had these lines typed in.
+fn resumed_after(lines: [Str]) -> Text {
+  answers = run_command("example.csv", input: "{lines.join("\n")}\nlist\n").stdout
+  list = answers.trim_end().split_text("\n\n").last() else panic("list is answered")
+  if list.starts_with("The log is empty.") { "" } else { "Resumed:\n{list}\n\n" }
+}
+
+test "whatever fails, a hunt reopens with each answered change and no refused one" with scenarios {
+  lines: List<Str> = ["tower 22.5 2", "mill 290 2", "strike 1", "correct 2 mast 211 3", "undo"]
+  with_tool(() => {
+    // A long name makes a line span the disk's sectors, so that a power cut can tear it.
+    write_file("example.csv", example.replace("Radio Mast", "Radio Mast {"x".repeat(600)}"))
+    if each(false, true) {
+      write_file("hunt.log", "foxlog hunt, format 1\n\{\"change\":\"ad")
+    }
+
+    result = simulate(() => run_command(kept, input: lines.join("\n")))
+    if each(false, true) { power_loss() }
+
+    accepted = List
+      .filled_by(lines.size, index => index)
+      .filter(index => not result.stderr.contains("line {index + 1}: "))
+      .map(index => lines[index])
+    answered = result.stdout.count("\n\n")
+    reopened = resume()
+    if result.exit_code == 137 and reopened != resumed_after(accepted[..answered]) {
+      expect reopened == resumed_after(accepted[..answered + 1])
+    } else {
+      expect reopened == resumed_after(accepted[..answered])
+    }
+
+    // What was resumed lasts, and the hunt can go on.
+    expect resume("south 350 5\nundo\n").starts_with(reopened)
+    power_loss()
+    expect resume() == reopened
+  })
+}
+
+test "a change is made whole or not at all, even if the recovery is cut short too" with scenarios {
+  with_tool(() => {
+    _ = resume(the_four)
+    check_all_or_nothing(kept, input: "correct 4 mill 249 2\n", reads: [kept])
+  })
+}
+
+test "two runs that start at once don't mix their changes" with scenarios {
+  with_tool(() => {
+    if each(false, true) { _ = resume(the_four) }
+    check_concurrent(
+      kept,
+      kept,
+      reads: [kept],
+      busy: ["in use by another run"],
+      first_input: "mast 211 3\nstrike 1\n",
+      second_input: "south 350 5\n",
+    )
   })
 }
