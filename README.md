@@ -81,6 +81,8 @@ where you stopped, and `undo` still reaches back to the start.
 
 - Each change is on disk before it's answered, and is refused if it can't be saved. If the file is
   moved, replaced or added to during a run, changes are refused until you start again.
+- If the disk fails so that a change can be neither saved nor removed from the file, the run says
+  so, and stops with 2. Start again, and the list shows whether the change is there.
 - You can edit the landmarks between runs. A saved bearing belongs to the landmark with that very
   name, and uses its present coordinates.
 - It refuses to start if a name has gone that the log has, or that `undo` could bring back. It also

@@ -4,9 +4,10 @@ import ./landmarks { Landmark }
 import ./logbook { Logbook }
 import ./records { InvalidHunt, Record }
 
-// Where each change goes before it's made.
+// Where each change goes before it's made. After `failed` it isn't in the file, and after
+// `in_doubt` it may be.
 pub port Journal {
-  save(record: Record) keeps within forever -> saved | failed(Text)
+  save(record: Record) keeps within forever -> saved | failed(Text) | in_doubt(Text)
 }
 
 // Without --log, nothing is written.
@@ -50,26 +51,38 @@ pub fn open(path: Path, known: [Landmark]) -> (Logbook, HuntFile) {
   (book, HuntFile { end: log.size, log })
 }
 
-fn HuntFile.append(edit self, line: Str) {
-  @log.cut_to(@end)  // An earlier save may have failed.
-  @log.add(line)
-  @log.sync()
-  @end = @log.size
-}
+// Returns whether the file is now seen to end with its last saved line.
+fn HuntFile.drop_unsaved(edit self) -> Bool {
+  claim @end == old @end
+  claim if result {
+    any io.File.size(_) returned size { size == @end }
+  }
 
-// A refused change mustn't come back, even after a power cut.
-fn HuntFile.drop_unsaved(edit self) {
-  @log.cut_to(@end)
-  @log.sync()
+  {
+    @log.cut_to(@end)
+    @log.sync()  // Or a power cut could bring the line back.
+  } catch _ {}
+
+  (@log.file.size() == @end) catch _ { false }
 }
 
 pub HuntFile is Journal {
   fn save(edit self, record: Record) -> Journal.save {
-    @append(records.line(record)) catch e {
-      @drop_unsaved() catch _ {}  // The next save tries again.
-      return :failed("{e}")
+    // It's only called saved once its line has been added and synced.
+    claim before io.Appender.add(_, data) { data == records.line(record).bytes }
+    claim before io.Appender.sync(_) { io.Appender.add called }
+    claim if result is :saved { io.Appender.add returned _ and io.Appender.sync returned _ }
+
+    // This clears an earlier failure, and notices if something else has changed the file.
+    @log.cut_to(@end) catch e { return :failed("{e}") }
+    {
+      @log.add(records.line(record))
+      @log.sync()
+    } catch e {
+      return if @drop_unsaved() { :failed("{e}") } else { :in_doubt("{e}") }
     }
 
+    @end = @log.size
     :saved
   }
 }

@@ -371,7 +371,9 @@ test "whatever fails, a hunt reopens with each answered change and no refused on
       .map(index => lines[index])
     answered = result.stdout.count("\n\n")
     reopened = resume()
-    if result.exit_code == 137 and reopened != resumed_after(accepted[..answered]) {
+    is_cut_short =
+      result.exit_code is 137 | 143 or result.stderr.contains("may or may not have been")
+    if is_cut_short and reopened != resumed_after(accepted[..answered]) {
       expect reopened == resumed_after(accepted[..answered + 1])
     } else {
       expect reopened == resumed_after(accepted[..answered])
@@ -381,6 +383,25 @@ test "whatever fails, a hunt reopens with each answered change and no refused on
     expect resume("south 350 5\nundo\n").starts_with(reopened)
     power_loss()
     expect resume() == reopened
+  })
+}
+
+test "a change that can be neither saved nor taken back stops the run, unanswered" with scenarios {
+  // The line is written. Then the check on it fails, and so does each try at cutting it off.
+  faults = [
+    "error(FileInfo.stat, 14, failed(other))",
+    "error(Disk.size, 3, failed(other))",
+    "error(FileInfo.stat, 15, failed(other))",
+  ]
+  with_tool(() => {
+    write_file("hunt.log", "foxlog hunt, format 1\n\{\"change\":\"ad")
+    result = simulate(replay: faults.join(", "), () => run_command(kept, input: "{the_four}undo\n"))
+    expect result.exit_code == 2 and result.stdout.count("\n\n") == 4
+    expect result.stderr.ends_with(
+      "may or may not have been saved, so start again and check the list\n"
+    )
+    expect not result.stderr.contains("line 5")
+    expect resume() == resumed_after(the_four.lines()[..3])
   })
 }
 

@@ -11,6 +11,16 @@ import ./report
 
 pub type Reply = nothing | show(Text) | refuse(Text)
 
+// The change may be in the file or not. Neither an answer nor a refusal would be true, so the run
+// has to stop.
+pub data InDoubt { why: Text }
+
+pub InDoubt is Shown {
+  fn text(self) -> Text {
+    "{@why}. The last change may or may not have been saved, so start again and check the list"
+  }
+}
+
 data Refusal { why: Text }
 
 const max_rivals_shown = 6
@@ -193,27 +203,40 @@ fn carry_out(edit book: Logbook, change: Change) -> Text {
 }
 
 pub fn respond(edit book: Logbook, line: Str) -> Reply {
-  // A line that's refused leaves the log as it was.
-  claim if result is :refuse(_) { identical(book, old book) }
+  // A line that isn't answered leaves the log as it was.
+  claim if fails or result is :refuse(_) { identical(book, old book) }
   claim identical(book.landmarks, old book.landmarks)
 
   spec command = commands.parse(line)
-  claim if command is :blank { result is :nothing and identical(book, old book) }
-  claim if command is :list {
-    result == :show(report.list(book)) and identical(book, old book)
+  claim if command is :blank {
+    succeeds and result is :nothing and identical(book, old book)
   }
 
-  // Any other line makes just the change that it asks for.
-  claim if command is not :blank | :list {
-    if change_in(old book, line) is some(change) {
-      result is :show(_) and book.follows(old book, change)
-    } else {
-      result is :refuse(_)
-    }
+  claim if command is :list {
+    succeeds and result == :show(report.list(book)) and identical(book, old book)
+  }
+
+  // Any other line saves just the change that it asks for, once. That's made and answered just if
+  // it was saved, and refused just if it's known not to be.
+  claim before Journal.save(record) {
+    change_in(old book, line) is some(change) and record == records.record_of(old book, change)
+  }
+
+  claim if change_in(old book, line) is some(change) {
+    Journal.save.calls.size == 1
+      and if Journal.save returned :saved {
+        succeeds and result is :show(_) and book.follows(old book, change)
+      } else if Journal.save returned :failed(_) {
+        succeeds and result is :refuse(_)
+      } else {
+        fails
+      }
+  } else {
+    command is :blank | :list or (succeeds and result is :refuse(_))
   }
 
   // The answer ends with the report on the log as it now stands.
-  claim if result is :show(text) { text.ends_with(report.status(book)) }
+  claim if succeeds and result is :show(text) { text.ends_with(report.status(book)) }
 
   change = match commands.parse(line) {
     :blank => return :nothing
@@ -229,9 +252,8 @@ pub fn respond(edit book: Logbook, line: Str) -> Reply {
   match Journal.save(records.record_of(book, change)) {
     :saved => {}
     :failed(why) => return :refuse("the change couldn't be saved: {why}")
-
-    // The change might be in the file or not, so neither answer would be true.
-    :timed_out | :canceled | :malformed => panic("nothing interrupts a save")
+    :in_doubt(why) => fail InDoubt { why }
+    :timed_out | :canceled | :malformed => fail InDoubt { why: "the save was interrupted" }
   }
 
   done = carry_out(edit book, change)
