@@ -71,7 +71,21 @@ pub HuntFile is Journal {
     // It's only called saved once its line has been added and synced.
     claim before io.Appender.add(_, data) { data == records.line(record).bytes }
     claim before io.Appender.sync(_) { io.Appender.add called }
+    claim io.Appender.add.calls.size <= 1
     claim if result is :saved { io.Appender.add returned _ and io.Appender.sync returned _ }
+
+    // No saved line is ever cut off.
+    claim before io.Appender.cut_to(_, size) { size == old @end }
+    claim if result is :saved {
+      @end == old @end + records.line(record).size and @end == @log.synced_size
+    } else {
+      @end == old @end
+    }
+
+    // It's only called failed if nothing was written, or the file was then seen to be as before.
+    claim if result is :failed(_) {
+      io.Appender.add never called or HuntFile.drop_unsaved returned true
+    }
 
     // This clears an earlier failure, and notices if something else has changed the file.
     @log.cut_to(@end) catch e { return :failed("{e}") }

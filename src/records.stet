@@ -74,6 +74,22 @@ fn change_of(book: Logbook, record: Record) -> Change? {
   }
 }
 
+// A line reads back as the record that it was written from.
+pub proof fn line_reads_back(record: Record) {
+  claim read_line(json.encode(record).bytes) == record
+  claim not json.encode(record).bytes.has('\n')
+}
+
+// Given the same landmarks and the same log, a record gives back the change that it was made from.
+pub proof fn record_gives_its_change(book: Logbook, change: Change) {
+  require book.allows(change)
+  require every later in 0..book.landmarks.size {
+    every earlier in 0..later { book.landmarks[earlier].name != book.landmarks[later].name }
+  }
+
+  claim change_of(book, record_of(book, change)) == change
+}
+
 // The heading is line 1.
 fn nonsense_at(record_index: Size) -> InvalidHunt {
   InvalidHunt { message: "line {record_index + 2} makes no sense" }
