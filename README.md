@@ -54,7 +54,7 @@ deviation in degrees.
 - To keep a copy of the answers, run `out/foxlog example/landmarks.csv | tee hunt.txt`. Whenever the output goes to
   a pipe or a file, typing is plain: there's no prompt, Tab or history, and Ctrl-C ends the log.
 - Lines can also be piped in. The exit code is then 1 if any line was refused. It's 2 if the
-  landmarks or the input can't be read.
+  landmarks or the input can't be read, or the hunt's file can't be used.
 
 ## Putting it right
 
@@ -133,14 +133,36 @@ it in about 8 in 10 of the hunts that would be in the first row.
 - Every logged bearing is from a landmark in the loaded list.
 - The log never guesses: a landmark is picked just when its name fits, and every other name fits
   worse. Grading how well one name fits is only tested.
-- A line that can be read and picks a landmark adds just that bearing to the end of the log, unless
-  the bearing could be the rest of any name that fits. Splitting a name into words is only tested.
-- `undo` takes back just the last bearing, and is refused only in an empty log. Any other line,
-  blank or refused, leaves the log as it was.
+- A bearing that can be read and picks a landmark is added to the end of the log, and nothing else
+  is, unless it could be the rest of any name that fits, or can't be saved. Splitting a name into
+  words is only tested.
+
+**Putting it right**
+
+- A strike marks just its own bearing, and a correction replaces just its own, in place and
+  unstruck. A correction's bearing is read and refused as a new one is. An unlisted number is
+  refused, and so is a strike with more after it, or of a struck bearing. Recognizing `strike` and
+  `correct`, and finding the number in the line, are only tested.
+- `undo` leaves the log exactly as it was before the change that it takes back, including what's
+  left to undo. It's refused only in an empty log, or if it can't be saved.
+- `list`, a blank line and a refused one leave the log as it was.
+
+**Keeping it**
+
+- Each change is handed over to be saved once, and is made and answered just if that succeeds. A
+  refused line hands over nothing, unless it's the save that failed.
+- A save to the file succeeds only once its line has been added and synced. One that fails has
+  written nothing, or has seen the file back at its old size.
+- A line reads back as the change that was saved, given the same log and landmarks with different
+  names. A saved bearing is only ever given to a landmark with that very name.
+- On opening, nothing in the file is cut or added until it has been accepted.
+
+Reopening a whole hunt, and what a crash or a power cut leaves, are only tested.
 
 **The fix**
 
-These are checked on every entry, and it's proved that no fix is found without that check:
+Struck bearings don't count in any of this. These are checked on every entry, and it's proved that
+no fix is found without that check:
 
 - A bearing that misses the fix's ellipse by more than three standard deviations is set aside. So is
   one that points away from the fix.
@@ -165,11 +187,12 @@ quarter of nine bearings wild, it did in 21 of 32,000 simulated hunts. Of those,
 
 **The report**
 
-- The answer to each bearing or `undo` ends with the report on the log as it then stands, with
-  every bearing judged afresh.
+- The answer to each bearing or command ends with the report on the log as it then stands. That
+  judges just the unstruck bearings, afresh and in order.
 - The report says "No fix" just when the search found none. Otherwise it has one "Set aside" line
-  for each bearing that the fix leaves out, and for no other. That line says "misses" just when
-  the bearing does, "points away" just when it does, and "wavers" just when it does neither.
+  for each unstruck bearing that the fix leaves out, under its own number, and for no other. That
+  line says "misses" just when the bearing does, "points away" just when it does, and "wavers" just
+  when it does neither.
 - The report on a fix ends with "Poor fix" just when the ellipse's long half-axis is longer than the
   range to every landmark whose bearing is used.
 
@@ -188,7 +211,15 @@ search for the fix tries several starts, but can still miss the likeliest place:
 who wins a close call, and the search in longer logs are tested by examples, and by comparing with
 every choice in small hunts.
 
-**The text.** Reading angles and grading names are compared with plain versions of their rules. The
-numbers in the report are read back and compared with the fix. Reading the landmarks, the prompt,
-the screen through `tee`, the exit codes, and that each answer is printed are tested by examples and
-by running the program.
+**The file.** Drawn hunts are saved and reopened, with a landmark gone too, and with the last line
+torn at every byte. The whole program is run on a simulated disk that fills, fails and loses power,
+beside a second run, and is killed for real in a hunt of 300. A disk can still break the promises.
+If it won't sync even the removal of a refused change, a power cut may bring that change back. If a
+power cut leaves other bytes than zeros in a whole last line, the hunt is refused until that line is
+deleted.
+
+**The text.** The log and its report are compared with a plain model, over drawn runs of commands.
+Reading angles and grading names are compared with plain versions of their rules. The numbers in the
+report are read back and compared with the fix. Reading the landmarks, the wording of `list` and the
+other answers, the prompt, the screen through `tee`, the exit codes, and that each answer is printed
+are tested by examples and by running the program.
