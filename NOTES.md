@@ -2,9 +2,9 @@
 
 ## Open questions about the spec
 
-- **Should a name that only just fits count, when the bearing is looked for in names?** I took "every
-  name that fits" to mean any fit, however much worse than the picked one. So with "Mast 1" and
-  "Mast 137" listed, `mast 1 137 2` is refused, and has to be typed as `mast 1 137.0 2`.
+- **Should a name that only just fits count, when the bearing is looked for in names?** I took
+  "every name that fits" to mean any fit, however much worse than the picked one. So with "Mast 1"
+  and "Mast 137" listed, `mast 1 137 2` is refused, and has to be typed as `mast 1 137.0 2`.
 
 - **What if the disk fails so that a change can be neither saved nor removed from the file?** To
   refuse it could break rule 16, so the run stops with 2, and says that the change is in doubt.
