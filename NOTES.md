@@ -2,12 +2,10 @@
 
 ## Open questions about the spec
 
-- **Should a name that only just fits count, when the bearing is looked for in names?** I took
-  "every name that fits" to mean any fit, however much worse than the picked one. So with "Mast 1"
-  and "Mast 137" listed, `mast 1 137 2` is refused, and has to be typed as `mast 1 137.0 2`.
-
-- **What if the disk fails so that a change can be neither saved nor removed from the file?** To
-  refuse it could break rule 16, so the run stops with 2, and says that the change is in doubt.
+- **What should `reload` do if I've taken out or renamed a landmark that the hunt still needs?** To
+  go ahead would break rules 2 and 15, and leave a hunt that rule 17 won't reopen. So I took it as a
+  list that can't be used: the line is refused, and names what's missing. That goes for a struck
+  bearing's landmark too, and for one that only `undo` could bring back, with or without `--log`.
 
 ## Rules that must always hold
 
@@ -45,10 +43,18 @@
 16. Reopening a hunt gives back every change that I saw answered, and none that was refused. So a
     change is on disk before it's answered, and is refused if it can't be saved. After a crash or a
     power cut, the file opens, and a change that wasn't yet answered is there whole or not at all.
-17. A saved bearing belongs to the landmark with that very name, at its present coordinates. If a
-    name has gone that the log has, or that `undo` could bring back, the hunt doesn't open.
+    A change that can be neither saved nor removed from the file stops the run with 2.
+17. A bearing belongs to the landmark with that very name, at its present coordinates. If a name has
+    gone that the log has, or that `undo` could bring back, the hunt doesn't open, and a `reload` is
+    refused.
 18. A refusal to start says why, exits with 2, and leaves the hunt's file untouched. Without
     `--log`, nothing is written.
+19. A `reload` that's refused changes nothing.
+20. After a `reload`, a name that I type picks just the landmark that it would in a new run on that
+    file.
+21. A `reload` isn't a change to the log: `undo` doesn't take it back, and it adds nothing to the
+    hunt's file.
+22. The list of landmarks is read only at the start and on `reload`, and is never written.
 
 ## Other rules that a user would notice
 
@@ -59,13 +65,15 @@
 - A line is refused if its bearing, as typed, is a word of any name that fits what was typed, unless
   the name as typed already has that word. Words are split at spaces, whatever their case, and
   without any `, ; ( ) [ ] #` round them. So 14 is a word of "Junction 14, North", but not of "A14".
+- Any fit counts for that, however much worse than the picked one. So with "Mast 1" and "Mast 137"
+  listed, `mast 1 137 2` is refused, and has to be typed as `mast 1 137.0 2`.
 - The number after `strike` or `correct` is just digits, with any `#` touching them. So
-  `strike 47.5 3` and `strike -10 3` are bearings. So are `list 47 3` and `undo 47 3`.
+  `strike 47.5 3` and `strike -10 3` are bearings. So are `list 47 3`, `undo 47 3` and `reload 47 3`.
 - What follows the number in a correction is always a bearing, even if it looks like a command.
 - A correction that changes nothing still counts as a change, for `undo`.
 - `list` ends with the report in an empty log too.
-- A saved name has to match in case and accents too. A name that was only in changes that I've
-  undone may go.
+- On resuming or reloading, a bearing's name has to match in case and accents too. A name that was
+  only in changes that I've undone may go.
 - A whole name picks its landmark. Failing that, the names that have each typed word unbroken are
   considered, and then those with its letters in order. If several fit, the line is refused and
   they're listed. Case is ignored, and so are accents, except to tell two whole names apart.
