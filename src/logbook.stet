@@ -36,6 +36,16 @@ pub data NotPicked { fragment: Text, rivals: List<Text> }
 // The call's bearing may be part of a name that fits it.
 pub data BearingInName {}
 
+// A new list lacks these names, which the log has or undo could bring back.
+pub data StillNeeded { names: List<Text> }
+
+pub StillNeeded is Shown {
+  fn text(self) -> Text {
+    quoted = @names.map(name => "\"{name}\"").join(", ")
+    "the hunt needs landmarks that are no longer listed: {quoted}"
+  }
+}
+
 pub fn Logbook.new(take known: List<Landmark>) -> Logbook { Logbook { landmarks: known } }
 
 pub fn Logbook.entry_for(self, call: Call) -> Entry {
@@ -115,6 +125,40 @@ pub fn Logbook.apply(edit self, change: Change) {
       :added => _ = @entries.pop()
       :replaced(index, was) => @entries[index] = was
     }
+  }
+}
+
+// The log's bearings, and then those that undo could bring back.
+fn Logbook.reachable(self) -> List<Entry> {
+  @entries + @edits.filter_map(done => if done is :replaced(_, was) { was } else { none })
+}
+
+fn Logbook.name_of(self, entry: Entry) -> Str { @landmarks[entry.landmark].name }
+
+// The same bearing, from the landmark in `known` that has that very name.
+fn Logbook.carried_over(self, entry: Entry, known: [Landmark]) -> Entry {
+  index = known.find_where(landmark => landmark.name == @name_of(entry))
+  Entry { ..entry, landmark: index else panic("the name is still listed") }
+}
+
+// The same hunt, with another list of landmarks.
+pub fn Logbook.with_landmarks(self, known: [Landmark]) -> Logbook {
+  var gone = List<Text>()
+  for entry in @reachable() {
+    if not known.any(landmark => landmark.name == @name_of(entry)) {
+      _ = gone.push_unique(@name_of(entry))
+    }
+  }
+
+  if not gone.is_empty() { fail StillNeeded { names: gone } }
+
+  Logbook {
+    landmarks: known,
+    entries: @entries.map(entry => @carried_over(entry, known)),
+    edits: @edits.map(done => match done {
+      :added => Edit.added
+      :replaced(index, was) => Edit.replaced(index, @carried_over(was, known))
+    }),
   }
 }
 

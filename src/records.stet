@@ -1,7 +1,7 @@
 // The text of a saved hunt: a heading, and then a line of JSON for each change, oldest first.
 import json { Json }
 import ./landmarks { Landmark }
-import ./logbook { Change, Entry, Logbook }
+import ./logbook { Change, Entry, Logbook, StillNeeded }
 
 pub const heading = "foxlog hunt, format 1\n"
 
@@ -132,8 +132,7 @@ fn restore(known: [Landmark], records: [Record]) -> Logbook {
   standing = not_undone(records)
   gone = names_in(standing).filter(name => not known.any(landmark => landmark.name == name))
   if not gone.is_empty() {
-    names = gone.map(name => "\"{name}\"").join(", ")
-    fail InvalidHunt { message: "the hunt needs landmarks that are no longer listed: {names}" }
+    fail InvalidHunt { message: "{StillNeeded { names: gone }}" }
   }
 
   replay(known, standing)

@@ -76,6 +76,23 @@ test "a name may go just if no undo could bring it back" (steps: Steps) {
     }
 }
 
+type Picks = List<Few> where it.size <= 5
+
+test "a log takes a new list just if its file opens with it, and they then agree" (
+  steps: Steps,
+  picks: Picks,
+) {
+  names: List<Str> = ["Old Mill", "Tower", "Mast"]
+  (book, text) = hunt(names, changes_in(steps))
+  edited = Set.of(picks).keys().map(index => names[index]) + ["old mill", "Tower Farm"]
+  moved = book.with_landmarks(named(edited)) catch _ {
+    expect problem(edited, text).starts_with("the hunt needs landmarks")
+    return
+  }
+
+  expect moved == reopen(edited, text)
+}
+
 test "each name that has gone is named once" {
   (_, text) = hunt(["A", "B", "C"], [0, 1, 0, 2].map(landmark => Change.add(entry(landmark))))
   expect problem(["B"], text).ends_with("listed: \"A\", \"C\"")
