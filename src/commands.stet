@@ -5,7 +5,7 @@ import unicode
 // the command came alone.
 pub data Numbered { digits: Text, rest: Text }
 
-pub type Command = blank | list | undo | strike(Numbered) | correct(Numbered) | bearing
+pub type Command = blank | list | reload | undo | strike(Numbered) | correct(Numbered) | bearing
 
 // Any other word after a command makes the line a bearing, as in: strike hill 47 3.
 fn numbered(words: [Str]) -> Numbered? {
@@ -19,11 +19,13 @@ pub fn parse(line: Str) -> Command {
   spec whole = unicode.trim(line).lower_ascii()
   claim (result is :blank) == (whole == "")
   claim (result is :list) == (whole == "list")
+  claim (result is :reload) == (whole == "reload")
   claim (result is :undo) == (whole == "undo")
 
   match unicode.trim(line).lower_ascii() {
     "" => return :blank
     "list" => return :list
+    "reload" => return :reload
     "undo" => return :undo
     else => {}
   }

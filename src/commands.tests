@@ -20,4 +20,5 @@ test "any other line is a bearing" {
   rest = each("hill 47 3", "47.5 3", "-10 3", "47° 3", "# 2", "##2 3")
   expect parse("{each("strike", "correct")} {rest}") is :bearing
   expect parse(each("strikes 47 3", "list 47 3", "undo 47 3", "hill strike 47 3")) is :bearing
+  expect parse(each("reload 47 3", "reload yard 47 3", "reload places.csv", "reloads")) is :bearing
 }

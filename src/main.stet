@@ -10,7 +10,8 @@ import terminal
 import extra/prompt
 import extra/term_ui { Completions }
 import ./hunt_file { Journal }
-import ./landmarks { InvalidList }
+import ./landmark_file { LandmarkFile, LandmarkSource }
+import ./landmarks
 import ./logbook { Logbook }
 import ./records { InvalidHunt }
 import ./session
@@ -106,13 +107,14 @@ fn run_with_file(path: Path, known: [landmarks.Landmark]) -> u8 {
 
 fn main() -> u8 {
   options = cli.read<Options>("foxlog") catch e { return cli.report(e) }
-  path = options.landmarks.path()
-  text = io.read_text(path) catch e { return complain(2, "{e}") }
-  known = landmarks.parse(text) catch InvalidList(e) { return complain(2, "{path}: {e.message}") }
-  if options.log is some(log) {
-    return run_with_file(log.path(), known) catch e { complain(2, "{e}") }
-  }
+  source = LandmarkFile { path: options.landmarks.path() }
+  known = source.read() catch e { return complain(2, e.message) }
+  with LandmarkSource = source {
+    if options.log is some(log) {
+      return run_with_file(log.path(), known) catch e { complain(2, "{e}") }
+    }
 
-  var book = Logbook(known)
-  run(edit book) catch e { complain(2, "{e}") }
+    var book = Logbook(known)
+    run(edit book) catch e { complain(2, "{e}") }
+  }
 }

@@ -2,7 +2,7 @@
 import extra/tui
 import server/scenarios {
   CommandResult, HostProcess, becomes_true, check_all_or_nothing, check_concurrent, main_host,
-  power_loss, read_file, run_command, set_disk_fault, start_command, write_file,
+  power_loss, read_file, remove_file, run_command, set_disk_fault, start_command, write_file,
 }
 import ./hunts { example }
 
@@ -146,7 +146,7 @@ test "with only the output piped, typing is plain, and mistakes stay off the cop
   expected = """
     Fox Hunt Log, with 5 landmarks.
     Enter LANDMARK BEARING ACCURACY, as in: tower 47.5 3
-    Or enter list, strike NUMBER, or correct NUMBER LANDMARK BEARING ACCURACY.
+    Or enter list, reload, strike NUMBER, or correct NUMBER LANDMARK BEARING ACCURACY.
     undo takes back the last change, and Ctrl-D ends.
 
     #1 Water Tower 0.0° ±2.0°
@@ -423,5 +423,140 @@ test "two runs that start at once don't mix their changes" with scenarios {
       first_input: "mast 211 3\nstrike 1\n",
       second_input: "south 350 5\n",
     )
+  })
+}
+
+const the_two = "tower 22.5 2\nnorth 132:30 3\n"
+const bridge = "Canal Bridge,433900,5619400"
+const no_bridge = "no landmark matches \"bridge\""
+
+// Pipes in one line, and returns its answer or its refusal.
+fn enter(app: HostProcess, line: Str) -> Text {
+  (answered, refused) = (app.stdout().size, app.stderr().size)
+  app.type_text("{line}\n")
+  expect becomes_true(1s, () => app.stdout().size > answered or app.stderr().size > refused)
+  "{app.stdout()[answered..]}{app.stderr()[refused..]}"
+}
+
+fn start_with(arguments: Str, lines: Str) -> HostProcess {
+  app = start_command(arguments)
+  for line in lines.lines() { expect enter(app, line).starts_with("#") }
+  app
+}
+
+test "a landmark that's added can be used after a reload, and not before" with scenarios {
+  with_tool(() => {
+    app = start_with("example.csv", the_two)
+    write_file("example.csv", "{example}\n{bridge}")
+    expect enter(app, "bridge 303 3") == "foxlog: line 3: {no_bridge}\n"
+    expect enter(app, "RELOAD") == """
+      Reloaded 7 landmarks.
+      Fix: 432068 E, 5620496 N, from 2 of 2 bearings
+      Ellipse (1σ): ±153 m along 15°/195°, ±77 m across
+      Set aside: none
+
+
+      """
+    expect enter(app, "bridge 303 3")
+      .starts_with("#3 Canal Bridge 303.0° ±3.0°\nFix: 432085 E, 5620544 N, from 3 of 3 bearings\n")
+  })
+}
+
+test "a reload moves a landmark's bearings, and undo doesn't take it back" with scenarios {
+  with_tool(() => {
+    app = start_with("example.csv", the_four)
+    write_file("example.csv", example.replace("431200", "431300"))
+    place = "Fix: 432149 E, 5620488 N"
+    reloaded = enter(app, "reload")
+    expect reloaded.starts_with("Reloaded 6 landmarks.\n{place}, from 3 of 4 bearings\n")
+    expect reloaded.contains("\nSet aside: #4 ")
+    expect enter(app, "undo")
+      .starts_with("Took back #4 Old Mill 290.0° ±2.0°\n{place}, from 3 of 3 bearings\n")
+  })
+}
+
+test "a landmark that's taken out no longer fits after a reload" with scenarios {
+  with_tool(() => {
+    app = start_with("example.csv", "tower 22.5 2")
+    expect enter(app, "park 132:30 3").contains("could be North Car Park or South Car Park")
+    write_file("example.csv", example.replace("South Car Park,432900,5617100\n", ""))
+    expect enter(app, "reload")
+      == "Reloaded 5 landmarks.\nNo fix: it takes at least two bearings.\n\n"
+    expect enter(app, "park 132:30 3")
+      .starts_with("#2 North Car Park 132.5° ±3.0°\nFix: 432068 E, 5620496 N, ")
+    expect enter(app, "south 346 3") == "foxlog: line 5: no landmark matches \"south\"\n"
+  })
+}
+
+test "a refused reload says why, and the hunt goes on with the old list" with scenarios {
+  (contents, why) = each<(Text?, Str)>(
+    (none, "\"example.csv\": no such file or folder"),
+    ("name,east,north\n", "example.csv: it lists no landmarks"),
+    ("{example}\nRadio Mast,0,0", "example.csv: \"Radio Mast\" is listed twice"),
+    ("{example}\n{bridge}\nFord,abc,5620000", "example.csv: east: must be a number, on line 9"),
+    (
+      "{example.replace("Water Tower", "Water Works")}\n{bridge}",
+      "the hunt needs landmarks that are no longer listed: \"Water Tower\"",
+    ),
+  )
+  with_tool(() => {
+    app = start_with(each("example.csv", kept), the_two)
+    if contents is some(text) {
+      write_file("example.csv", text)
+    } else {
+      remove_file("example.csv")
+    }
+
+    before = files_now()
+    expect enter(app, "reload") == "foxlog: line 3: the landmarks weren't reloaded: {why}\n"
+    expect files_now() == before
+    expect enter(app, "bridge 303 3") == "foxlog: line 4: {no_bridge}\n"
+    expect enter(app, "church 74 3").contains("\nFix: 432071 E, 5620522 N, from 3 of 3 bearings\n")
+    app.close_input()
+    expect app.wait_for_exit(1s) == 1
+  })
+}
+
+test "a reload sets the exit code only if it's refused" with scenarios {
+  with_tool(() => {
+    is_missing = each(false, true)
+    app = start_with("example.csv", the_two)
+    if is_missing { remove_file("example.csv") }
+    _ = enter(app, "reload")
+    app.close_input()
+    expect app.wait_for_exit(1s) == if is_missing { 1 } else { 0 }
+  })
+}
+
+test "a reload writes nothing, and a bearing from a new landmark is kept" with scenarios {
+  with_tool(() => {
+    app = start_with(kept, the_two)
+    write_file("example.csv", "{example}\n{bridge}")
+    before = files_now()
+    expect enter(app, "reload").starts_with("Reloaded 7 landmarks.\n") and files_now() == before
+    expect enter(app, "bridge 303 3").starts_with("#3 ")
+    app.signal(:kill)
+    _ = app.wait_for_exit(1s)
+
+    expect resume().starts_with("""
+      Resumed:
+      #1 Water Tower 22.5° ±2.0°
+      #2 North Car Park 132.5° ±3.0°
+      #3 Canal Bridge 303.0° ±3.0°
+      Fix: 432085 E, 5620544 N, from 3 of 3 bearings
+      """)
+  })
+}
+
+test "at a terminal, Tab completes from the reloaded list" with scenarios {
+  with_tool(() => {
+    app = start_command("example.csv", has_terminal: true)
+    press(app, "", "fox>")
+    write_file("example.csv", "{example}\n{bridge}\nReload Yard,429000,5617000")
+    press(app, "reload\r", "Reloaded 8 landmarks.")
+    expect screen(app).contains("No fix: it takes at least two bearings.")
+    press(app, "undo\r", "Not logged: there's no bearing to take back")
+    press(app, "bridge\t3", "fox> Canal Bridge 3")
+    press(app, "\u{3}reload 47 3\r", "#1 Reload Yard 47.0° ±3.0°")
   })
 }

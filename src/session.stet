@@ -4,6 +4,7 @@ import ./angles
 import ./calls { Call, Mistake }
 import ./commands { Command, Numbered }
 import ./hunt_file { Journal }
+import ./landmark_file { LandmarkSource }
 import ./landmarks
 import ./logbook { BearingInName, Change, Entry, Logbook, NotPicked }
 import ./records
@@ -29,7 +30,7 @@ const form = "Enter LANDMARK BEARING ACCURACY, as in: tower 47.5 3"
 pub fn greeting(book: Logbook, can_complete: Bool) -> Text {
   loaded = book.landmarks.size.with_noun("landmark", "landmarks")
   tab = if can_complete { "Tab completes a name, " } else { "" }
-  others = "Or enter list, strike NUMBER, or correct NUMBER LANDMARK BEARING ACCURACY."
+  others = "Or enter list, reload, strike NUMBER, or correct NUMBER LANDMARK BEARING ACCURACY."
   keys = "{tab}undo takes back the last change, and Ctrl-D ends."
   "Fox Hunt Log, with {loaded}.\n{form}\n{others}\n{keys}\n"
 }
@@ -157,7 +158,7 @@ fn read_undo(book: Logbook) -> Change {
 // The change that the line asks for, unless it has to be refused.
 spec fn change_in(book: Logbook, line: Str) -> Change? {
   match commands.parse(line) {
-    :blank | :list => none
+    :blank | :list | :reload => none
     :undo => if book.entries.is_empty() { none } else { :undo }
     :strike(target) => {
       index = try index_in(book, target)
@@ -202,12 +203,25 @@ fn carry_out(edit book: Logbook, change: Change) -> Text {
   }
 }
 
+fn refuse_reload(why: Str) -> Reply { :refuse("the landmarks weren't reloaded: {why}") }
+
+fn reload(edit book: Logbook) -> Reply {
+  known = match LandmarkSource.load() {
+    :loaded(listed) => listed
+    :failed(why) => return refuse_reload(why)
+    :timed_out | :canceled | :malformed => return refuse_reload("the read was interrupted")
+  }
+
+  book = book.with_landmarks(known) catch e { return refuse_reload("{e}") }
+  :show("Reloaded {known.size.with_noun("landmark", "landmarks")}.\n{report.status(book)}")
+}
+
 pub fn respond(edit book: Logbook, line: Str) -> Reply {
   // A line that isn't answered leaves the log as it was.
   claim if fails or result is :refuse(_) { identical(book, old book) }
-  claim identical(book.landmarks, old book.landmarks)
 
   spec command = commands.parse(line)
+  claim command is :reload or identical(book.landmarks, old book.landmarks)
   claim if command is :blank {
     succeeds and result is :nothing and identical(book, old book)
   }
@@ -232,7 +246,7 @@ pub fn respond(edit book: Logbook, line: Str) -> Reply {
         fails
       }
   } else {
-    command is :blank | :list or (succeeds and result is :refuse(_))
+    command is :blank | :list | :reload or (succeeds and result is :refuse(_))
   }
 
   // The answer ends with the report on the log as it now stands.
@@ -241,6 +255,7 @@ pub fn respond(edit book: Logbook, line: Str) -> Reply {
   change = match commands.parse(line) {
     :blank => return :nothing
     :list => return :show(report.list(book))
+    :reload => return reload(edit book)
     :undo => read_undo(book)
     :strike(target) => read_strike(book, target)
     :correct(target) => read_correction(book, target)

@@ -1,0 +1,22 @@
+// Reads the list of landmarks from disk.
+import io
+import ./landmarks { InvalidList, Landmark }
+
+// The list as it stands now, or why it can't be read or used.
+pub port LandmarkSource {
+  load() readonly within forever -> loaded(List<Landmark>) | failed(Text)
+}
+
+// The path is opened afresh each time, since an editor may put a new file in the old one's place.
+pub data LandmarkFile { path: Path }
+
+pub fn LandmarkFile.read(self) -> List<Landmark> {
+  text = io.read_text(@path) catch e { fail InvalidList { message: "{e}" } }
+  landmarks.parse(text) catch e { fail InvalidList { message: "{@path}: {e.message}" } }
+}
+
+pub LandmarkFile is LandmarkSource {
+  fn load(self) -> LandmarkSource.load {
+    :loaded(@read() catch e { return :failed(e.message) })
+  }
+}
