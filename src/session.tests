@@ -1,4 +1,5 @@
 import ./hunts { example }
+import ./landmarks { Landmark }
 
 fn new_book() -> Logbook {
   Logbook(landmarks.parse("name,east,north\nSouth,0,-1000\nWest,-3000,0\nUndo Farm,1000,1000"))
@@ -22,6 +23,8 @@ type Step =
   | strike(Number)
   | correct(Number, Team, degrees: u8)
   | list
+  | reload(without: Team, first: Number, shift: u8)
+  | unreadable_reload
   | mistyped
   | blank
   | undo
@@ -29,19 +32,28 @@ type Step =
 type Steps = List<Step> where it.size <= 20
 
 // The model's log has each bearing as it was typed.
-data Typed { line: Text, is_struck: Bool = false }
+data Typed { team: Team, line: Text, is_struck: Bool = false }
 
-fn typed_call(team: Team, degrees: u8) -> Typed { Typed { line: "{team.name} {degrees} 5" } }
+fn typed_call(team: Team, degrees: u8) -> Typed { Typed { team, line: "{team.name} {degrees} 5" } }
 
-fn new_log(rows: [Typed]) -> Logbook {
-  var book = new_book()
+// The first list without one team's landmark, in another order, and with the first of them moved.
+fn edited_list(without: Team, first: Number, shift: u8) -> List<Landmark> {
+  var known = new_book().landmarks
+  known.retain(landmark => not landmark.name.lower_ascii().contains(without.name))
+  known.swap(0, first % known.size)
+  known[0].east += F64(shift)
+  known
+}
+
+fn new_log(known: [Landmark], rows: [Typed]) -> Logbook {
+  var book = Logbook(known)
   for row in rows { _ = answer(edit book, row.line) }
   book
 }
 
 // What a new log of the unstruck bearings reports, but with each one's own number.
-fn model_report(rows: [Typed]) -> Text {
-  var text = report.status(new_log(rows.filter(row => not row.is_struck)))
+fn model_report(known: [Landmark], rows: [Typed]) -> Text {
+  var text = report.status(new_log(known, rows.filter(row => not row.is_struck)))
   for index, row in reverse rows {
     new_number = rows[..index + 1].count(earlier => not earlier.is_struck)
     if not row.is_struck { text = text.replace("#{new_number} ", "#{index + 1} ") }
@@ -52,12 +64,21 @@ fn model_report(rows: [Typed]) -> Text {
 
 test "whatever was changed or refused, the log is as if only the rest was typed" (steps: Steps) {
   var book = new_book(), rows = List<Typed>(), versions = List<List<Typed>>()
+  var known = new_book().landmarks, unlisted: List<Team> = [:nowhere]
   for step in steps {
     line: Text = match step {
       :call(team, degrees) => typed_call(team, degrees).line
       :strike(number) => "strike {number}"
       :correct(number, team, degrees) => "correct {number} {typed_call(team, degrees).line}"
       :list => "list"
+      :reload(without, first, shift) => {
+        LandmarkSource.load.answer_next(:loaded(edited_list(without, first, shift)))
+        "reload"
+      }
+      :unreadable_reload => {
+        LandmarkSource.load.answer_next(:failed("it's missing"))
+        "reload"
+      }
       :mistyped => "south 1o 5"
       :blank => " "
       :undo => "undo"
@@ -66,7 +87,10 @@ test "whatever was changed or refused, the log is as if only the rest was typed"
     reply = respond(edit book, line)
     expect (reply is :nothing) == (step is :blank)
     expect (reply is :refuse(_)) == match step {
-      :call(:nowhere, _) | :correct(_, :nowhere, _) | :mistyped => true
+      :call(team, _) | :correct(_, team, _) if unlisted.has(team) => true
+      :mistyped | :unreadable_reload => true
+      :reload(without, _, _) =>
+        (versions + [rows]).any(version => version.any(row => row.team == without))
       :strike(number) => not (1 <= number <= rows.size) or rows[number - 1].is_struck
       :correct(number, _, _) => not (1 <= number <= rows.size)
       :undo => rows.is_empty()
@@ -74,20 +98,25 @@ test "whatever was changed or refused, the log is as if only the rest was typed"
     }
 
     if reply is :show(text) {
-      if step is not :undo | :list { versions.push(rows) }
+      if step is not :undo | :list | :reload(_, _, _) { versions.push(rows) }
       match step {
         :call(team, degrees) => rows.push(typed_call(team, degrees))
         :strike(number) => rows[number - 1].is_struck = true
         :correct(number, team, degrees) => rows[number - 1] = typed_call(team, degrees)
         :undo => rows = versions.pop() else panic("a log with a bearing has an earlier version")
-        :list | :mistyped | :blank => {}
+        :reload(without, first, shift) => {
+          known = edited_list(without, first, shift)
+          unlisted = [:nowhere, without]
+        }
+        :list | :unreadable_reload | :mistyped | :blank => {}
       }
 
       echoed = if step is :list { max(rows.size, 1) } else { 1 }
-      expect text.lines()[echoed..].join("\n") == model_report(rows)
+      expect text.lines()[echoed..].join("\n") == model_report(known, rows)
     }
 
-    fresh = new_log(rows)
+    fresh = new_log(known, rows)
+    expect book.landmarks == known
     expect book.entries == List.filled_by(rows.size, index => {
       Entry { ..fresh.entries[index], is_struck: rows[index].is_struck }
     })
@@ -317,4 +346,19 @@ test "a correction brings back a struck bearing, in its place in the order" {
   expect answer(edit book, "undo").starts_with("Restored #2 Old Mill 290.0° ±2.0° struck\n")
   expect answer(edit book, "strike 1")
     == "Struck #1 Water Tower 22.5° ±2.0°\nNo fix: it takes at least two bearings."
+}
+
+test "reload counts a single landmark" {
+  var book = example_log([])
+  LandmarkSource.load.answer_next(:loaded(book.landmarks[..1]))
+  expect answer(edit book, " Reload ")
+    == "Reloaded 1 landmark.\nNo fix: it takes at least two bearings."
+}
+
+test "a reload whose read is interrupted is refused" {
+  var book = the_four()
+  LandmarkSource.load.answer_next(each(:timed_out, :canceled, :malformed))
+  expect respond(edit book, "reload")
+    == :refuse("the landmarks weren't reloaded: the read was interrupted")
+  expect book == the_four()
 }
