@@ -79,6 +79,7 @@
   they're listed. Case is ignored, and so are accents, except to tell two whole names apart.
 - A landmark list is refused if it's empty, or has a blank name, a name twice, or a coordinate
   beyond 100,000 km. Other columns are ignored.
+- `reload` is refused if the list's path is a pipe or a device, since the read could wait for ever.
 - A fix also needs bearings that point toward it from two different places. It may be a landmark,
   and then it needs two others. There's none from bearings that are parallel, all come from one
   landmark, or fan out so that places get likelier the further off they are.

@@ -17,6 +17,12 @@ pub fn LandmarkFile.read(self) -> List<Landmark> {
 
 pub LandmarkFile is LandmarkSource {
   fn load(self) -> LandmarkSource.load {
+    // A pipe or a terminal was used up at the start, and to wait for more would hang the hunt.
+    stat = io.stat(@path) catch e { return :failed("{e}") }
+    if stat?.kind is some(:pipe | :char_device) {
+      return :failed("{@path}: it's a pipe or a device, so it can't be read again")
+    }
+
     :loaded(@read() catch e { return :failed(e.message) })
   }
 }
