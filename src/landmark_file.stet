@@ -11,12 +11,29 @@ pub port LandmarkSource {
 pub data LandmarkFile { path: Path }
 
 pub fn LandmarkFile.read(self) -> List<Landmark> {
+  claim never uses files except [files.read]
+  claim if succeeds {
+    any io.read_text(path, _) returned text {
+      path.display() == @path.display()
+        and landmarks.parse(text) returns known
+        and identical(result, known)
+    }
+  }
+
   text = io.read_text(@path) catch e { fail InvalidList { message: "{e}" } }
   landmarks.parse(text) catch e { fail InvalidList { message: "{@path}: {e.message}" } }
 }
 
 pub LandmarkFile is LandmarkSource {
   fn load(self) -> LandmarkSource.load {
+    // A reload gets its list just as a new run does.
+    claim never uses files except [files.read]
+    claim if result is :loaded(known) {
+      any LandmarkFile.read(file) returned listed {
+        file.path.display() == @path.display() and identical(known, listed)
+      }
+    }
+
     // A pipe or a terminal was used up at the start, and to wait for more would hang the hunt.
     stat = io.stat(@path) catch e { return :failed("{e}") }
     if stat?.kind is some(:pipe | :char_device) {

@@ -141,8 +141,57 @@ fn Logbook.carried_over(self, entry: Entry, known: [Landmark]) -> Entry {
   Entry { ..entry, landmark: index else panic("the name is still listed") }
 }
 
+spec fn Logbook.is_listed(self, entry: Entry, known: [Landmark]) -> Bool {
+  any landmark in known { landmark.name == @landmarks[entry.landmark].name }
+}
+
+// The list has the very name of each bearing that the log has, or that undo could bring back.
+pub spec fn Logbook.can_use(self, known: [Landmark]) -> Bool {
+  (every entry in @entries { @is_listed(entry, known) }) and every done in @edits {
+    if done is :replaced(_, was) { @is_listed(was, known) }
+  }
+}
+
+spec fn Logbook.is_same_bearing(self, entry: Entry, before: Logbook, was: Entry) -> Bool {
+  entry == Entry { ..was, landmark: entry.landmark }
+    and @landmarks.get(entry.landmark)?.name == before.landmarks.get(was.landmark)?.name
+}
+
+// The logs have the same bearings from the same names, and the same changes left to undo.
+pub spec fn Logbook.is_same_hunt(self, before: Logbook) -> Bool {
+  @entries.size == before.entries.size
+    and @edits.size == before.edits.size
+    and (every index, entry in @entries { @is_same_bearing(entry, before, before.entries[index]) })
+    and every place, done in @edits {
+      match (done, before.edits[place]) {
+        (:added, :added) => true
+        (:replaced(index, entry), :replaced(old_index, was)) =>
+          index == old_index and @is_same_bearing(entry, before, was)
+        else => false
+      }
+    }
+}
+
+// A new list doesn't get in undo's way: it takes back the change before that, and keeps the list.
+pub proof fn undo_passes_over_a_new_list(
+  before: Logbook,
+  change: Change,
+  after: Logbook,
+  relisted: Logbook,
+  undone: Logbook,
+) {
+  require change is not :undo, after.follows(before, change)
+  require relisted.is_same_hunt(after), undone.follows(relisted, :undo)
+  claim undone.is_same_hunt(before) and identical(undone.landmarks, relisted.landmarks)
+}
+
 // The same hunt, with another list of landmarks.
 pub fn Logbook.with_landmarks(self, known: [Landmark]) -> Logbook {
+  claim succeeds == @can_use(known)
+  claim if succeeds {
+    identical(result.landmarks[..], known) and result.is_same_hunt(self)
+  }
+
   var gone = List<Text>()
   for entry in @reachable() {
     if not known.any(landmark => landmark.name == @name_of(entry)) {

@@ -230,6 +230,21 @@ pub fn respond(edit book: Logbook, line: Str) -> Reply {
     succeeds and result == :show(report.list(book)) and identical(book, old book)
   }
 
+  // The list is read once for a reload, and for no other line. It takes the old one's place just
+  // if it has every name that the hunt needs, and nothing is saved.
+  claim LandmarkSource.load.calls.size == if command is :reload { 1 } else { 0 }
+  claim if command is :reload {
+    succeeds and Journal.save never called and book.is_same_hunt(old book)
+  }
+
+  claim every LandmarkSource.load() returned read {
+    if read is :loaded(known) and (old book).can_use(known) {
+      succeeds and result is :show(_) and identical(book.landmarks, known)
+    } else {
+      succeeds and result is :refuse(_)
+    }
+  }
+
   // Any other line saves just the change that it asks for, once. That's made and answered just if
   // it was saved, and refused just if it's known not to be.
   claim before Journal.save(record) {
