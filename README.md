@@ -54,7 +54,7 @@ deviation in degrees.
 - To keep a copy of the answers, run `out/foxlog example/landmarks.csv | tee hunt.txt`. Whenever the output goes to
   a pipe or a file, typing is plain: there's no prompt, Tab or history, and Ctrl-C ends the log.
 - Lines can also be piped in. The exit code is then 1 if any line was refused. It's 2 if the
-  landmarks or the input can't be read, or the hunt's file can't be used.
+  landmarks can't be read at the start, the input can't be read, or the hunt's file can't be used.
 
 ## Putting it right
 
@@ -67,9 +67,28 @@ it.
 | `strike 2` | leave #2 out of the report. It stays listed, and no number changes |
 | `correct 2 mill 249 2` | replace #2, in its place, and bring it back if it was struck |
 | `undo` | take back the last change of any kind, as often as you like |
+| `reload` | read the landmarks file again, after you've edited it |
 
 `strike` or `correct` and then a whole number is always a command. For a bearing from Strike Hill,
 type `strike hill 47 3`. Tab doesn't complete the name in a correction.
+
+## Reloading the landmarks
+
+Add, move or take out landmarks in another window, save the file, and enter `reload`. The new list
+takes the old one's place, for Tab too. Each bearing stays with the landmark of that very name, and
+uses its new coordinates.
+
+    fox> reload
+    Reloaded 7 landmarks.
+    Fix: 432068 E, 5620496 N, from 2 of 2 bearings
+    Ellipse (1σ): ±153 m along 15°/195°, ±77 m across
+    Set aside: none
+
+- It's refused if the file can't be read or its list can't be used. It says why, and the hunt goes
+  on with the old list.
+- It's also refused if a name has gone that the log has, even on a struck bearing, or that `undo`
+  could bring back. Put that row back, and `reload` again.
+- It isn't a change to the log. `undo` doesn't take it back, and it adds nothing to the hunt's file.
 
 ## Keeping the hunt
 
@@ -147,6 +166,19 @@ it in about 8 in 10 of the hunts that would be in the first row.
   left to undo. It's refused only in an empty log, or if it can't be saved.
 - `list`, a blank line and a refused one leave the log as it was.
 
+**Reloading**
+
+- Just `reload` alone is the command. It asks for the list once, and no other line does.
+- A list that it gets takes the old one's place just if it has the very name of each bearing that
+  the log has, or that `undo` could bring back. That list is just what the start's own reader made
+  of the file, and the old one has no further part in picking a name.
+- Every bearing keeps its number, its landmark's name, its angles and any strike. `undo` then takes
+  back the change before the reload, and keeps the new list.
+- A reload writes no file and hands over nothing to be saved. One that's refused changes nothing.
+
+That it reads the path that you started with, and that a good file does give a list, are only
+tested.
+
 **Keeping it**
 
 - Each change is handed over to be saved once, and is made and answered just if that succeeds. A
@@ -216,10 +248,11 @@ torn at every byte. The whole program is run on a simulated disk that fills, fai
 beside a second run, and is killed for real in a hunt of 300. A disk can still break the promises.
 If it won't sync even the removal of a refused change, a power cut may bring that change back. If a
 power cut leaves other bytes than zeros in a whole last line, the hunt is refused until that line is
-deleted.
+deleted. Drawn hunts are also given an edited list, and have to take it just if their file reopens
+with it, and then to be the same hunt.
 
-**The text.** The log and its report are compared with a plain model, over drawn runs of commands.
-Reading angles and grading names are compared with plain versions of their rules. The numbers in the
-report are read back and compared with the fix. Reading the landmarks, the wording of `list` and the
-other answers, the prompt, the screen through `tee`, the exit codes, and that each answer is printed
-are tested by examples and by running the program.
+**The text.** The log and its report are compared with a plain model, over drawn runs of commands
+and reloads. Reading angles and grading names are compared with plain versions of their rules. The
+numbers in the report are read back and compared with the fix. Reading the landmarks, the wording of
+`list` and the other answers, the prompt, Tab, the screen through `tee`, the exit codes, and that
+each answer is printed are tested by examples and by running the program.
