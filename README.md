@@ -152,54 +152,61 @@ it in about 8 in 10 of the hunts that would be in the first row.
 - Every logged bearing is from a landmark in the loaded list.
 - The log never guesses: a landmark is picked just when its name fits, and every other name fits
   worse. Grading how well one name fits is only tested.
-- A bearing that can be read and picks a landmark is added to the end of the log, and nothing else
-  is, unless it could be the rest of any name that fits, or can't be saved. Splitting a name into
-  words is only tested.
+- A line that isn't a command adds its bearing to the end of the log just when it can be read, picks
+  a landmark and is saved. The exception is a bearing that could be part of a name that fits, as in
+  `junc 14 95`, which is refused. Splitting a name into words is only tested.
 
 **Putting it right**
 
 - A strike marks just its own bearing, and a correction replaces just its own, in place and
   unstruck. A correction's bearing is read and refused as a new one is. An unlisted number is
-  refused, and so is a strike with more after it, or of a struck bearing. Recognizing `strike` and
-  `correct`, and finding the number in the line, are only tested.
+  refused, and so is a strike with more after it, or of a struck bearing. Telling `strike` and
+  `correct` from a bearing, and finding the number in the line, are only tested.
 - `undo` leaves the log exactly as it was before the change that it takes back, including what's
   left to undo. It's refused only in an empty log, or if it can't be saved.
 - `list`, a blank line and a refused one leave the log as it was.
 
 **Reloading**
 
-- Just `reload` alone is the command. It asks for the list once, and no other line does.
-- A list that it gets takes the old one's place just if it has the very name of each bearing that
-  the log has, or that `undo` could bring back. That list is just what the start's own reader made
-  of the file, and the old one has no further part in picking a name.
+- Only `reload` alone is the command. It reads the list once, in the same way as a new run, and no
+  other line reads it.
+- The new list replaces the old just if it still has the very name of each landmark that the log
+  uses, or that `undo` could bring back. From then on, names are picked from the new list alone.
 - Every bearing keeps its number, its landmark's name, its angles and any strike. `undo` then takes
   back the change before the reload, and keeps the new list.
-- A reload writes no file and hands over nothing to be saved. One that's refused changes nothing.
+- A reload writes nothing. One that's refused changes nothing.
 
 That it reads the path that you started with, and that a good file does give a list, are only
 tested.
 
 **Keeping it**
 
-- Each change is handed over to be saved once, and is made and answered just if that succeeds. A
-  refused line hands over nothing, unless it's the save that failed.
-- A save to the file succeeds only once its line has been added and synced. One that fails has
-  written nothing, or has seen the file back at its old size.
-- A line reads back as the change that was saved, given the same log and landmarks with different
-  names. A saved bearing is only ever given to a landmark with that very name.
-- On opening, nothing in the file is cut or added until it has been accepted.
+- The log tries once to save each change, and makes and answers it just if that succeeds. It never
+  tries to save a line that's refused for another reason.
+- A change counts as saved only once its line has been added to the file and synced to disk.
+- A change that isn't saved is either refused or stops the run. It's refused only if nothing was
+  written, or the file is back at its old size. That the run stops only when it must isn't proved.
+- Each saved line, taken by itself, reads back as the same change. A saved bearing is only ever
+  given to a landmark with that very name.
+- On opening, a torn last line is cut off only once the rest of the file has been accepted. Deciding
+  what's torn, and so how much is cut, is only tested.
 
-Reopening a whole hunt, and what a crash or a power cut leaves, are only tested.
+That `--log` sends the saves to your file, that a whole hunt reopens as you left it, and what a
+crash or a power cut leaves, are only tested. Nothing is proved of a file that another program
+changes during a run.
 
 **The fix**
 
-Struck bearings don't count in any of this. These are checked on every entry, and it's proved that
-no fix is found without that check:
+What's proved is which bearings are used. That the fix is the likeliest place for them, and that its
+ellipse and the misses are worked out correctly, are only tested. Struck bearings don't count in any
+of this.
+
+These rules are checked on every entry, and it's proved that no fix is given unless it keeps them:
 
 - A bearing that misses the fix's ellipse by more than three standard deviations is set aside. So is
   one that points away from the fix.
-- No other is, unless at least three are used, and with that very bearing let in there would be no
-  fix, or a bearing in use would miss or point away.
+- No other is, unless it wavers. That means that at least three others are used, and letting it in
+  would leave no fix, or one that a bearing in use misses or points away from.
 - The fix is just what the remaining bearings give by themselves. At least two remain, and they
   point toward it from two different places.
 
@@ -208,8 +215,8 @@ It's also proved that the search doesn't give up too soon:
 - In a log of up to 8 bearings, there's a fix if any choice of them keeps the rules above. No such
   choice is much likelier than the one that's given. If another is about as likely, the log says
   "Close call".
-- In a log of up to 32, there's a fix if two bearings give one, and just the rest miss it or point
-  away.
+- In a log of up to 32, there's a fix if two bearings give one that they both agree with, and all of
+  the others miss it or point away.
 - In any log, there's a fix if all of the bearings together give one, and none misses it or points
   away.
 
@@ -227,6 +234,8 @@ quarter of nine bearings wild, it did in 21 of 32,000 simulated hunts. Of those,
   when it does neither.
 - The report on a fix ends with "Poor fix" just when the ellipse's long half-axis is longer than the
   range to every landmark whose bearing is used.
+
+The printed figures for the fix, its ellipse and each miss are only tested.
 
 These proofs are about calls that return. They don't rule out a crash or an endless search.
 
