@@ -411,3 +411,27 @@ test "a fix west and south of the grid's origin keeps its signs" {
   for line in ["a 0 2", "b 90 2"] { book.enter(calls.parse(line)) }
   expect status(book).lines()[0] == "Fix: -250 E, -71 N, from 2 of 2 bearings"
 }
+
+test "with teams in line or side by side, the fix is the likeliest place, though it's far off" {
+  abc = "name,east,north\nA,-1418,1681\nB,1342,-1360\nC,1307,-1337"
+  (list, typed, place) = each(
+    (
+      example,
+      "south 303 2,tower 297 2,church 296 5,south 305 3,tower 300 2,church 294 5",
+      vec2(425651.0, 5621408.0),
+    ),
+    (
+      example,
+      "south 297 2,tower 297 5,church 301 3,south 300 2,tower 293 3",
+      vec2(423194.0, 5622455.0),
+    ),
+    (abc, "a 170.3 20,b 209.6 10,c 194.4 2,c 211.3 15", vec2(92.0, -5805.0)),
+  )
+  var book = Logbook(landmarks.parse(list))
+  for line in typed.split(',') { book.enter(calls.parse(line)) }
+
+  :solved(solution) = book.solve() else panic("these bearings have a fix")
+  expect (solution.fix.position - place).length() < 2.0
+  expect solution.used.all(is_used => is_used)
+  expect status(book).ends_with("\nSet aside: none\n{poor}")
+}
