@@ -93,3 +93,24 @@ pub fn example_rays(edit rng: random.Rng) -> List<Ray> {
     ray(origin.x, origin.y, degrees_to(place, fox) + accuracy * rng.normal(), accuracy)
   })
 }
+
+// Honest bearings on a fox at (0, 0), from three or four teams that are nearly in line with it, and
+// call in by turns. They may be on both sides of it, and two of them may stand side by side.
+pub fn in_line_rays(edit rng: random.Rng) -> List<Ray> {
+  side = (360.0 * rng.float()).to_radians()
+  road = vec2(side.sin(), side.cos())
+  (start, width) = (15_000.0 * rng.float() - 3000.0, [30.0, 150.0, 400.0][rng.below(3)])
+  var origins = List.filled_by(rng.between(3, 4), _ => {
+    road * (start + 6000.0 * rng.float()) + road.perpendicular() * (width * rng.normal())
+  })
+
+  if rng.below(3) == 0 {
+    origins[0] = origins[1] + vec2(rng.normal(), rng.normal()) * 40.0
+  }
+
+  List.filled_by(rng.between(3, 7), index => {
+    origin = origins[index % origins.size]
+    accuracy = [2.0, 3.0, 5.0, 10.0, 20.0][rng.below(5)]
+    ray(origin.x, origin.y, degrees_to(origin, vec2(0.0, 0.0)) + accuracy * rng.normal(), accuracy)
+  })
+}

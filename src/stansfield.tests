@@ -1,6 +1,7 @@
 import random
 import ./hunts {
-  degrees_to, ellipses_to, example_rays, honest_rays, one_sided_rays, ray, repeated_rays,
+  degrees_to, ellipses_to, example_rays, honest_rays, in_line_rays, one_sided_rays, ray,
+  repeated_rays,
 }
 
 fn fix_of(rays: [Ray]) -> Fix { locate(rays) else panic("these rays cross") }
@@ -152,6 +153,43 @@ test "wherever the fox is among the teams, no place is likelier than the fix" {
 
   expect worse == 0
   expect refused <= 5  // Rough bearings on a fox beyond the teams can fail to cross.
+}
+
+// The least misfit that's met in a blind search. It tries places near the bearings, from 10 metres
+// to 100 km out, and then wanders downhill from the best, in ever smaller steps.
+fn least_misfit_met(edit rng: random.Rng, rays: [Ray]) -> F64 {
+  var origin = Point.zero(), sight = Point.zero(), least = F64.infinity()
+  for _ in 0..60 {
+    line = rays[rng.below(rays.size)]
+    range = 10.0.pow(1.0 + 4.0 * rng.float())
+    tried = (line.direction + line.normal() * (line.sigma * (rng.float() - 0.5))) * range
+    there = textbook_misfit(rays, line.origin + tried)
+    if there < least { (origin, sight, least) = (line.origin, tried, there) }
+  }
+
+  for step in 0..40 {
+    along = sight * (rng.float() - 0.5)
+    across = sight.perpendicular() * (0.05 * (rng.float() - 0.5))
+    tried = sight + (along + across) * 0.95.powi(step)
+    there = textbook_misfit(rays, origin + tried)
+    if there < least { (sight, least) = (tried, there) }
+  }
+
+  least
+}
+
+test "with the teams in line with the fox, a blind search finds no likelier place" {
+  set_time_limit(120s)
+  var rng = random.new(1), beaten = 0
+  for _ in 0..30_000 {
+    rays = in_line_rays(edit rng)
+
+    // To give no place is to say that the horizon is likelier than any.
+    place = likeliest_point(rays) else common_direction(rays) * 1e15
+    if least_misfit_met(edit rng, rays) < textbook_misfit(rays, place) - 1e-3 { beaten += 1 }
+  }
+
+  expect beaten == 0
 }
 
 test "with rough bearings from a few landmarks, the search seldom ends in a worse valley" {
