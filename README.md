@@ -245,8 +245,9 @@ These proofs are about calls that return. They don't rule out a crash or an endl
 the ellipse that a choice of bearings gives, whether it gives any, and the size of a miss. Those are
 tested against hand-worked cases, brute-force searches and thousands of simulated hunts. A miss is
 compared with the gap to points all round the ellipse, for bearings all round the compass. The
-search for the fix tries several starts, but can still miss the likeliest place: with the fox within
-500 m of a team, it did in 2 of 20,000 simulated hunts.
+search for the fix tries several starts, and if the range is in doubt, it looks along the teams'
+bearings for other likely places. It can still miss the likeliest: a much slower search beat it in 3
+of over 600,000 simulated hunts, most of which had teams in line, side by side or near the fox.
 
 **Which choice wins.** The proofs take as given the score for how likely a choice is. That score,
 who wins a close call, and the search in longer logs are tested by examples, and by comparing with

@@ -48,8 +48,18 @@ const same_misfit = 1e-9
 const max_landmarks = 8
 const hopeless = 25.0
 
-// Before it gives up, it starts from this many times as far off as the teams are apart.
+// Its furthest starts are this many times as far off as the teams are apart.
 const far_off = 10.0
+
+// It also looks along the bearing of each landmark within this many long half-axes of the best
+// place so far. It begins at this share of the way to the nearest other landmark, and keeps
+// doubling the range. Both figures were chosen in simulated hunts.
+const doubtful_half_axes = 10.0
+const first_share = 1.0 / 32.0
+
+// A dip is taken to be in a place's valley if it's within this share of its own range of that
+// place. That's about halfway to the next range.
+const same_valley = 0.4
 
 pub fn Ray.new(origin: Point, bearing: Bearing, accuracy: Accuracy) -> Ray {
   angle = angles.to_radians(bearing)
@@ -207,42 +217,105 @@ fn beats_the_horizon(rays: [Ray], point: Point) -> Bool {
   to_beat < lower_bound or to_beat < misfit_along(rays, common_direction(rays))
 }
 
+// The way that the bearings from one landmark point.
+fn sight_from(rays: [Ray], landmark: Point) -> Point {
+  common_direction(rays.filter(ray => ray.origin == landmark))
+}
+
+// The range from the landmark to a place that's far beyond all of the teams.
+fn far_range(rays: [Ray], landmark: Point) -> F64 {
+  far_off * (rays.map(ray => ray.range(landmark)).max() else panic("there's a ray"))
+}
+
 // Rough bearings can agree on a place beyond all of their crossings. Its valley opens onto the
 // horizon, so this walks in from there.
 fn distant_point(rays: [Ray]) -> Point? {
   base = (try rays.first()).origin
-  width = try rays.map(ray => ray.range(base)).max()
-  point = descend(rays, base + common_direction(rays) * (far_off * width))
+  point = descend(rays, base + common_direction(rays) * far_range(rays, base))
   if beats_the_horizon(rays, point) { point } else { none }
 }
 
+// One Gauss-Newton step from the point, but only in the direction `across`.
+fn sidestep(rays: [Ray], point: Point, across: Point) -> Point {
+  var curvature = 0.0, downhill = 0.0
+  for ray in rays {
+    sight = point - ray.origin
+    ahead = ray.direction.dot(sight)
+    if ahead <= 0.0 { continue }
+    scale = 1.0 / sight.length_squared()
+    weight = scale / ray.sigma.powi(2)
+    slope = ahead * sight.perpendicular().dot(across) * scale
+    curvature += weight * slope * slope
+    downhill -= weight * slope * ray.normal().dot(sight)
+  }
+
+  if curvature > 0.0 { point + across * (downhill / curvature) } else { point }
+}
+
+// Follows the lowest ground near a landmark's bearing, and returns the places where it dips. If
+// it's still falling at the far end, that counts too.
+fn dips_along(rays: [Ray], landmark: Point) -> List<Point> {
+  sight = sight_from(rays, landmark)
+  end = far_range(rays, landmark)
+  neighbour =
+    rays.filter(ray => ray.origin != landmark).map(ray => ray.range(landmark)).min() else return []
+  var dips = List<Point>(), range = max(neighbour * first_share, 1.0), is_falling = false
+  var here = landmark + sight * range, height = misfit(rays, here)
+  while range < end {
+    range *= 2.0
+    next = sidestep(rays, landmark + sight * range, sight.perpendicular())
+    next_height = misfit(rays, next)
+    if is_falling and height <= next_height { dips.push(here) }
+    (here, height, is_falling) = (next, next_height, next_height < height)
+  }
+
+  if is_falling { dips.push(here) }
+  dips
+}
+
+// Teams that are in line, or side by side, hardly give a range. There can then be a valley between
+// any two of them, and more beyond. These are starts in the valleys that `found` isn't in.
+fn rival_starts(rays: [Ray], found: Point) -> List<Point> {
+  half_axis = fix_at(rays, found, 1.0).map(fix => fix.ellipse().semi_major) else F64.infinity()
+  doubtful = nearest_landmarks(rays, found)
+    .filter(landmark => (landmark - found).length() < doubtful_half_axes * half_axis)
+
+  limit = misfit(rays, found) + hopeless
+  var starts = List<Point>()
+  for landmark in doubtful {
+    for dip in dips_along(rays, landmark) {
+      is_elsewhere = (dip - found).length() > (dip - landmark).length() * same_valley
+      if is_elsewhere and misfit(rays, dip) < limit { starts.push(dip) }
+    }
+  }
+
+  starts
+}
+
+// The bottom of the start's valley if that's likelier than `best`, and otherwise `best`.
+fn improve(rays: [Ray], best: Point, start: Point) -> Point {
+  point = descend(rays, start)
+  if misfit(rays, point) < misfit(rays, best) - same_misfit { point } else { best }
+}
+
 // A landmark is the tip of its bearing's valley, and steps can neither end on it nor get round it
-// from behind. So it's tried by itself, and so are two starts out along its bearing.
+// from behind. So it's tried by itself, and so is a start a metre along its bearing.
 fn likeliest_point(rays: [Ray]) -> Point? {
   var best = descend(rays, try starting_point(rays))
   var least = misfit(rays, best)
   if least < same_misfit { return best }
 
   for landmark in nearest_landmarks(rays, best) {
-    sight = common_direction(rays.filter(ray => ray.origin == landmark))
+    sight = sight_from(rays, landmark)
     tip = landmark + sight * hair
     tip_misfit = misfit(rays, tip)
     if tip_misfit > least + hopeless { continue }
-    if tip_misfit < least {
-      best = tip
-      least = tip_misfit
-    }
-
-    mean_range = rays.sum(ray => ray.range(landmark)) / F64(rays.size)
-    for range in [1.0, mean_range / 2.0] {
-      point = descend(rays, landmark + sight * range)
-      if misfit(rays, point) < least - same_misfit {
-        best = point
-        least = misfit(rays, point)
-      }
-    }
+    if tip_misfit < least { best = tip }
+    best = improve(rays, best, landmark + sight)
+    least = misfit(rays, best)
   }
 
+  for start in rival_starts(rays, best) { best = improve(rays, best, start) }
   if beats_the_horizon(rays, best) { best } else { distant_point(rays) }
 }
 

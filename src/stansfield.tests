@@ -192,7 +192,7 @@ test "with the teams in line with the fox, a blind search finds no likelier plac
   expect beaten == 0
 }
 
-test "with rough bearings from a few landmarks, the search seldom ends in a worse valley" {
+test "with rough bearings from a few landmarks, the fox's place is no likelier than the fix" {
   var rng = random.new(1), worse = 0, refused = 0
   for _ in 0..2000 {
     rays = repeated_rays(edit rng, 3, 9, 15.0)
@@ -204,8 +204,7 @@ test "with rough bearings from a few landmarks, the search seldom ends in a wors
     if textbook_misfit(rays, fix.position) > textbook_misfit(rays, Point.zero()) { worse += 1 }
   }
 
-  // The search is local, so now and then it ends in a valley that's shallower than the fox's.
-  expect worse <= 1
+  expect worse == 0
   expect refused <= 20  // Teams in a row can give bearings that don't cross.
 }
 
