@@ -560,3 +560,42 @@ test "at a terminal, Tab completes from the reloaded list" with scenarios {
     press(app, "\u{3}reload 47 3\r", "#1 Reload Yard 47.0° ±3.0°")
   })
 }
+
+fn saved_hunt() -> Text { read_file("hunt.log") else panic("the hunt was saved") }
+
+// Writes in place, as cp and >> do.
+fn overwrite_hunt(contents: [u8]) {
+  main_host().edit_disk(disk => disk.files["hunt.log"] = copy contents)
+}
+
+test "once the hunt's file holds anything else, changes are refused, and the run goes on"
+    with scenarios {
+  with_tool(() => {
+    _ = run_command("example.csv --log other.log", input: "tower 80 2\nnorth 150 3\n")
+    app = start_with(kept, the_two)
+    mine = saved_hunt()
+    overwrite_hunt(
+      each<Text>(
+        read_file("other.log") else panic("the other hunt was saved"),
+        mine.replace("22.5", "32.5"),
+        "{mine}\n",
+        "",
+        "{mine.lines()[..2].join("\n")}\n",
+      )
+    )
+
+    before = files_now()
+    for index, line in ["church 74 3", "strike 1", "undo"] {
+      why = "the change couldn't be saved: \"hunt.log\": it has changed since it was read"
+      expect enter(app, line) == "foxlog: line {index + 3}: {why}\n"
+    }
+
+    expect enter(app, "list").starts_with("""
+      #1 Water Tower 22.5° ±2.0°
+      #2 North Car Park 132.5° ±3.0°
+      Fix: 432068 E, 5620496 N
+      """)
+    app.close_input()
+    expect app.wait_for_exit(1s) == 1 and files_now() == before
+  })
+}
