@@ -55,6 +55,8 @@
 21. A `reload` isn't a change to the log: `undo` doesn't take it back, and it adds nothing to the
     hunt's file.
 22. The list of landmarks is read only at the start and on `reload`, and is never written.
+23. A change is saved only to a file that holds just what this run last left there. Otherwise it's
+    refused, the file is left alone, and the run goes on.
 
 ## Other rules that a user would notice
 

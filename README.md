@@ -98,8 +98,14 @@ This keeps the hunt in hunt.log, whether you type or pipe. Without `--log`, noth
 missing or empty file starts a new hunt. Otherwise it prints `Resumed:` and the list, you carry on
 where you stopped, and `undo` still reaches back to the start.
 
-- Each change is on disk before it's answered, and is refused if it can't be saved. If the file is
-  moved, replaced or added to during a run, changes are refused until you start again.
+- Each change is on disk before it's answered, and is refused if it can't be saved.
+- Before each change, the file is read and compared with what this run last left there. If it
+  differs, or has been moved or replaced, or its link points elsewhere, the change is refused and the
+  file is left alone. The run goes on, so you can still `list`. Put the file back, or start again.
+- A file that's only touched, or overwritten in place with the same bytes, is still yours. Another
+  file that's renamed over it isn't, even with the same bytes.
+- A write by another program during a save, between that check and the sync, can get past it. The
+  change may then go into the altered file, or the run may stop as below.
 - If the disk fails so that a change can be neither saved nor removed from the file, the run says
   so, and stops with 2. Start again, and the list shows whether the change is there.
 - You can edit the landmarks between runs. A saved bearing belongs to the landmark with that very
@@ -183,6 +189,8 @@ tested.
 
 - The log tries once to save each change, and makes and answers it just if that succeeds. It never
   tries to save a line that's refused for another reason.
+- A save writes nothing until it has read the file, and found just what this run last left there.
+  That the name still leads to that file, and that an unchanged file is accepted, are only tested.
 - A change counts as saved only once its line has been added to the file and synced to disk.
 - A change that isn't saved is either refused or stops the run. It's refused only if nothing was
   written, or the file is back at its old size. That the run stops only when it must isn't proved.
@@ -193,7 +201,7 @@ tested.
 
 That `--log` sends the saves to your file, that a whole hunt reopens as you left it, and what a
 crash or a power cut leaves, are only tested. Nothing is proved of a file that another program
-changes during a run.
+changes during a save.
 
 **The fix**
 
@@ -259,7 +267,8 @@ beside a second run, and is killed for real in a hunt of 300. A disk can still b
 If it won't sync even the removal of a refused change, a power cut may bring that change back. If a
 power cut leaves other bytes than zeros in a whole last line, the hunt is refused until that line is
 deleted. Drawn hunts are also given an edited list, and have to take it just if their file reopens
-with it, and then to be the same hunt.
+with it, and then to be the same hunt. Between drawn saves, the file is edited, resized, put back
+and relinked, and a change has to be saved just if the file is as the run left it.
 
 **The text.** The log and its report are compared with a plain model, over drawn runs of commands
 and reloads. Reading angles and grading names are compared with plain versions of their rules. The

@@ -19,8 +19,8 @@ Nowhere is Journal {
 
 default Journal = Nowhere {}
 
-// The file is locked until this is dropped. `end` is where its last saved line ends.
-pub type HuntFile { log: io.Appender, end: Size }
+// The file is locked until this is dropped. `contents` is what this run last left in it.
+pub type HuntFile { path: Path, log: io.Appender, contents: List<u8> }
 
 // Cuts off what a crash left, and readies the file for the next line. A run that was killed may
 // have left a line that isn't on disk yet, so this syncs even if nothing is wrong.
@@ -48,22 +48,37 @@ pub fn open(path: Path, known: [Landmark]) -> (Logbook, HuntFile) {
     fail e
   }
 
-  (book, HuntFile { end: log.size, log })
+  (book, HuntFile { path, log, contents: concat([intact, records.missing_end(intact)]) })
+}
+
+// The Appender doesn't notice an edit that keeps the size, and notices the rest only once it has
+// written. The bytes are compared, since an edit can keep the file's time, and a touch changes it.
+fn HuntFile.is_as_left(self) -> Bool {
+  claim never uses files except [files.read]
+  claim if succeeds and result {
+    any io.File.read_all(file, _) returned found {
+      file.name == @log.file.name and found == @contents
+    }
+  }
+
+  held = @log.file.stat()
+  named = io.stat(@path) else return false
+  named.is_same_file(held) and held.size == @contents.size and @log.file.read_all() == @contents
 }
 
 // Returns whether the file is now seen to end with its last saved line.
 fn HuntFile.drop_unsaved(edit self) -> Bool {
-  claim @end == old @end
+  claim @contents == old @contents
   claim if result {
-    any io.File.size(_) returned size { size == @end }
+    any io.File.size(_) returned size { size == @contents.size }
   }
 
   {
-    @log.cut_to(@end)
+    @log.cut_to(@contents.size)
     @log.sync()  // Or a power cut could bring the line back.
   } catch _ {}
 
-  (@log.file.size() == @end) catch _ { false }
+  (@log.file.size() == @contents.size) catch _ { false }
 }
 
 pub HuntFile is Journal {
@@ -74,12 +89,22 @@ pub HuntFile is Journal {
     claim io.Appender.add.calls.size <= 1
     claim if result is :saved { io.Appender.add returned _ and io.Appender.sync returned _ }
 
+    // Nothing is written until the file has been seen to hold just what this run left there.
+    claim before io.Appender.add(_, _) { HuntFile.is_as_left returned true }
+    claim before io.Appender.cut_to(_, _) { HuntFile.is_as_left returned true }
+    claim never uses files except [
+      files.read,
+      io.Appender.add,
+      io.Appender.cut_to,
+      io.Appender.sync,
+    ]
+
     // No saved line is ever cut off.
-    claim before io.Appender.cut_to(_, size) { size == old @end }
+    claim before io.Appender.cut_to(_, size) { size == old @contents.size }
     claim if result is :saved {
-      @end == old @end + records.line(record).size and @end == @log.synced_size
+      @contents == old @contents + records.line(record).bytes and @contents.size == @log.synced_size
     } else {
-      @end == old @end
+      @contents == old @contents
     }
 
     // It's only called failed if nothing was written, or the file was then seen to be as before.
@@ -87,16 +112,22 @@ pub HuntFile is Journal {
       io.Appender.add never called or HuntFile.drop_unsaved returned true
     }
 
-    // This clears an earlier failure, and notices if something else has changed the file.
-    @log.cut_to(@end) catch e { return :failed("{e}") }
     {
-      @log.add(records.line(record))
+      if not @is_as_left() { fail @log.file.error(:changed) }
+      @log.cut_to(@contents.size)  // This clears an earlier failure.
+    } catch e {
+      return :failed("{e}")
+    }
+
+    line = records.line(record)
+    {
+      @log.add(line)
       @log.sync()
     } catch e {
       return if @drop_unsaved() { :failed("{e}") } else { :in_doubt("{e}") }
     }
 
-    @end = @log.size
+    @contents.extend(line)
     :saved
   }
 }

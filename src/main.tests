@@ -389,9 +389,9 @@ test "whatever fails, a hunt reopens with each answered change and no refused on
 test "a change that can be neither saved nor taken back stops the run, unanswered" with scenarios {
   // The line is written. Then the check on it fails, and so does each try at cutting it off.
   faults = [
-    "error(FileInfo.stat, 14, failed(other))",
-    "error(Disk.size, 3, failed(other))",
-    "error(FileInfo.stat, 15, failed(other))",
+    "error(FileInfo.stat, 19, failed(other))",
+    "error(Disk.size, 8, failed(other))",
+    "error(FileInfo.stat, 20, failed(other))",
   ]
   with_tool(() => {
     write_file("hunt.log", "foxlog hunt, format 1\n\{\"change\":\"ad")
