@@ -599,3 +599,43 @@ test "once the hunt's file holds anything else, changes are refused, and the run
     expect app.wait_for_exit(1s) == 1 and files_now() == before
   })
 }
+
+const the_three = "{the_two}church 74 3\n"
+
+test "an edited last line that lacks its newline is accepted, or refuses the start" with scenarios {
+  with_tool(() => {
+    _ = resume(the_three)
+    unended = Text(saved_hunt().trim_end())
+    write_file("hunt.log", unended.replace("74.0", "74.25"))
+    expect refusal_to_start(kept) == "foxlog: hunt.log: line 4 makes no sense\n"
+
+    write_file("hunt.log", unended.replace("74.0", "75.0"))
+    expect resume().contains("\nFix: 432069 E, 5620499 N, from 3 of 3 bearings\n")
+  })
+}
+
+test "a torn end is shown as it's dropped, and only that once" with scenarios {
+  with_tool(() => {
+    _ = resume(the_three)
+    saved = saved_hunt()
+    (torn, notice, lines_left) = each<(Text, Str, Str)>(
+      (
+        saved[..260],
+        `line 4 is torn, so dropping 68 bytes: {"change":"add","number":3,"landmark":"St Anne's Church","bearing":7`,
+        the_two,
+      ),
+      (
+        "{saved[..60]}{"\u{0}".repeat(220)}",
+        `line 2 is torn, so dropping 258 bytes: {"change":"add","number":1,"landmark":`,
+        "",
+      ),
+      ("{saved}\u{0}", "line 5 is torn, so dropping 1 byte", the_three),
+      ("foxlog hu", "line 1 is torn, so dropping 9 bytes: foxlog hu", ""),
+    )
+    write_file("hunt.log", torn)
+    resumed = resumed_after(lines_left.lines())
+    expect run_command(kept)
+      == CommandResult { stdout: resumed, stderr: "foxlog: hunt.log: {notice}\n" }
+    expect resume() == resumed
+  })
+}
