@@ -1,5 +1,6 @@
 // Keeps a hunt on disk.
 import io
+import unix { Stderr }
 import ./landmarks { Landmark }
 import ./logbook { Logbook }
 import ./records { InvalidHunt, Record }
@@ -34,6 +35,9 @@ pub fn open(path: Path, known: [Landmark]) -> (Logbook, HuntFile) {
   // Nothing is written until the whole file has been accepted.
   claim before mend(_, intact) { records.read(known, intact) returned _ }
   claim never uses files except [files.read, io.open_appender, mend, io.remove]
+
+  // Nothing is cut from the file until the operator has been told.
+  claim before io.Appender.cut_to(_, _) { Stderr.write returned :done }
 
   was_missing = io.stat_no_follow(path) is none
   var log = io.open_appender(path, wait: 0s) catch io.Error { reason: :busy, .. } {

@@ -2,7 +2,8 @@
 import extra/tui
 import server/scenarios {
   CommandResult, HostProcess, becomes_true, check_all_or_nothing, check_concurrent, main_host,
-  power_loss, read_file, remove_file, run_command, set_disk_fault, start_command, write_file,
+  power_loss, read_file, read_file_bytes, remove_file, run_command, set_disk_fault, start_command,
+  write_file,
 }
 import ./hunts { example }
 
@@ -637,5 +638,31 @@ test "a torn end is shown as it's dropped, and only that once" with scenarios {
     expect run_command(kept)
       == CommandResult { stdout: resumed, stderr: "foxlog: hunt.log: {notice}\n" }
     expect resume() == resumed
+  })
+}
+
+test "however its end is damaged, a hunt loses no byte that it doesn't tell of" (
+  cut: u8,
+  junk: List<u8>,
+) with scenarios {
+  with_tool(() => {
+    _ = resume(the_two)
+    damaged = concat([saved_hunt().first_bytes(cut), junk])
+    write_file("hunt.log", damaged)
+    result = run_command(kept)
+    left = read_file_bytes("hunt.log") else panic("the file is still there")
+    if result.exit_code != 0 {
+      expect result.exit_code == 2 and left == damaged
+    } else if result.stderr.is_empty() {
+      expect left.starts_with(damaged)
+    } else {
+      // A torn heading is written afresh.
+      intact = if damaged.starts_with(records.heading) { left } else { [] }
+      lost = (damaged.size - intact.size).with_noun("byte", "bytes")
+      told = "line {intact.count(byte => byte == '\n') + 1} is torn, so dropping {lost}"
+      expect damaged.starts_with(intact) and result.stderr.starts_with("foxlog: hunt.log: {told}")
+      expect result.stderr.count("\n") == 1
+      expect not result.stderr.trim_suffix("\n").char_list().any(c => c.is_unsafe_to_print())
+    }
   })
 }

@@ -124,6 +124,27 @@ test "a line that makes no sense is refused, wherever it is, and even if it's un
   expect problem(["Mill"], "{heading}{line(:undo)}") == "line 2 makes no sense"
 }
 
+// Values for a member, or for a whole line. Each is JSON, but for the last's encoding.
+fn any_json() -> List<u8> {
+  each<List<u8>>(
+    copy each("2", "74.25", "-1", "1e999", "null", "true", "[]", " \{} \r").bytes,
+    copy each(`"add"`, `"Mill"`, `"\ud800"`, `{"a":1,"a":2}`).bytes,
+    concat(["[".repeat(500), "]".repeat(500)]),
+    concat(["\"Caf", [u8(0xe9)], "\""]),
+  )
+}
+
+test "a last line that's complete JSON is kept, and means the same without its newline" {
+  (_, start) = hunt(["Mill"], [:add(entry(0))])
+  good = `{"change":"add","number":2,"landmark":"Mill","bearing":22.5,"accuracy":3.0}`
+  (before, some(after)) = good.cut_text(each(good, `"add"`, "2", `"Mill"`, "22.5", "3.0"))
+    else panic("the line has that part")
+
+  unended = concat([start, before, any_json(), after])
+  expect intact_size(unended) == unended.size
+  expect problem(["Mill"], unended) == problem(["Mill"], concat([unended, "\n"]))
+}
+
 test "another kind of file isn't a hunt log" {
   text = each("name,east,north\nMill,0,0\n", "hello", "\n", "foxlog hunt, format 12\n")
   expect problem(["Mill"], text) == "it isn't a hunt log"
