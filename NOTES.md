@@ -57,6 +57,8 @@
 22. The list of landmarks is read only at the start and on `reload`, and is never written.
 23. A change is saved only to a file that holds just what this run last left there. Otherwise it's
     refused, the file is left alone, and the run goes on.
+24. Opening a hunt never removes anything from its file without telling me. A last line that's
+    complete JSON isn't torn, so it's never removed.
 
 ## Other rules that a user would notice
 
@@ -81,6 +83,8 @@
   they're listed. Case is ignored, and so are accents, except to tell two whole names apart.
 - A landmark list is refused if it's empty, or has a blank name, a name twice, or a coordinate
   beyond 100,000 km. Other columns are ignored.
+- A torn heading is told of like any torn line. If the notice of a torn end can't be written, the
+  hunt doesn't open.
 - `reload` is refused if the list's path is a pipe or a device, since the read could wait for ever.
 - A fix also needs bearings that point toward it from two different places. It may be a landmark,
   and then it needs two others. There's none from bearings that are parallel, all come from one

@@ -123,8 +123,15 @@ in degrees. An `undo` takes back the latest change above it that still stands.
     {"change":"correct","number":1,"landmark":"Old Mill","bearing":359.9,"accuracy":0.1}
     {"change":"undo"}
 
+If you rename a landmark, you can rename it here too, between runs.
+
 A crash can tear the last line. So that one is dropped if it has zero bytes in it, or if it has no
-newline and can't be read. If you rename a landmark, you can rename it here too, between runs.
+newline and isn't complete JSON. You're told first, on standard error, with whatever of it is
+printable, so that you can enter it again. That doesn't alter the exit code.
+
+    foxlog: hunt.log: line 4 is torn, so dropping 27 bytes: {"change":"add","number":3,
+
+A last line that's complete JSON is accepted or refuses the start, with or without its newline.
 
 ## Near a landmark
 
@@ -196,8 +203,9 @@ tested.
   written, or the file is back at its old size. That the run stops only when it must isn't proved.
 - Each saved line, taken by itself, reads back as the same change. A saved bearing is only ever
   given to a landmark with that very name.
-- On opening, a torn last line is cut off only once the rest of the file has been accepted. Deciding
-  what's torn, and so how much is cut, is only tested.
+- On opening, a torn last line is cut off only once the rest of the file has been accepted, and a
+  notice of just those bytes has been written to standard error. Deciding what's torn, and what the
+  notice says of it, are only tested.
 
 That `--log` sends the saves to your file, that a whole hunt reopens as you left it, and what a
 crash or a power cut leaves, are only tested. Nothing is proved of a file that another program

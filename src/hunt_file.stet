@@ -1,5 +1,6 @@
 // Keeps a hunt on disk.
 import io
+import printf
 import unix { Stderr }
 import ./landmarks { Landmark }
 import ./logbook { Logbook }
@@ -23,21 +24,36 @@ default Journal = Nowhere {}
 // The file is locked until this is dropped. `contents` is what this run last left in it.
 pub type HuntFile { path: Path, log: io.Appender, contents: List<u8> }
 
+// Says something on standard error, and fails if it can't.
+fn tell(path: Path, notice: Str) {
+  line = printf.replace_control_chars("foxlog: {path}: {notice}")
+  if Stderr.write("{line}\n") is :failed(reason) {
+    fail io.Error { path: "standard error", reason }
+  }
+}
+
 // Cuts off what a crash left, and readies the file for the next line. A run that was killed may
 // have left a line that isn't on disk yet, so this syncs even if nothing is wrong.
-fn mend(edit log: io.Appender, intact: [u8]) {
-  if intact.size < log.size { log.cut_to(intact.size) }
+fn mend(edit log: io.Appender, intact: [u8], torn: [u8]) {
+  if not torn.is_empty() { log.cut_to(intact.size) }
   log.add(records.missing_end(intact))
   log.sync()
 }
 
 pub fn open(path: Path, known: [Landmark]) -> (Logbook, HuntFile) {
   // Nothing is written until the whole file has been accepted.
-  claim before mend(_, intact) { records.read(known, intact) returned _ }
+  claim before mend(_, intact, _) { records.read(known, intact) returned _ }
   claim never uses files except [files.read, io.open_appender, mend, io.remove]
 
-  // Nothing is cut from the file until the operator has been told.
+  // Nothing is cut from the file until the operator has been told of just those bytes.
   claim before io.Appender.cut_to(_, _) { Stderr.write returned :done }
+  claim before io.Appender.cut_to(_, size) {
+    any io.File.read_all(_, _) returned found {
+      any tell(_, notice) returned _ {
+        size <= found.size and notice == records.torn_notice(found[..size], found[size..])
+      }
+    }
+  }
 
   was_missing = io.stat_no_follow(path) is none
   var log = io.open_appender(path, wait: 0s) catch io.Error { reason: :busy, .. } {
@@ -46,8 +62,10 @@ pub fn open(path: Path, known: [Landmark]) -> (Logbook, HuntFile) {
 
   contents = log.file.read_all()
   intact = contents[..records.intact_size(contents)]
+  torn = contents[intact.size..]
   book = records.read(known, intact)
-  mend(edit log, intact) catch e {
+  if not torn.is_empty() { tell(path, records.torn_notice(intact, torn)) }
+  mend(edit log, intact, torn) catch e {
     if was_missing and contents.is_empty() { io.remove(path) }
     fail e
   }

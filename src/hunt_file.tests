@@ -65,3 +65,11 @@ test "whatever else is done to it, a change is saved just if the file is as this
     }
   }
 }
+
+test "a torn end stays in the file if the operator can't be told of it" {
+  torn = "{records.heading}\{\"cha"
+  io.save("hunt.log", torn)
+  Stderr.write.answer_next(:failed(:full))
+  expect open("hunt.log", mill) fails io.Error { reason: :full, .. }
+  expect io.read_text("hunt.log") == torn
+}

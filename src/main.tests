@@ -5,6 +5,7 @@ import server/scenarios {
   power_loss, read_file, read_file_bytes, remove_file, run_command, set_disk_fault, start_command,
   write_file,
 }
+import unix { FakeStderr, Stderr }
 import ./hunts { example }
 
 const places = """
@@ -341,8 +342,14 @@ test "the hunt carries on after a torn or unended last line" with scenarios {
   with_tool(() => {
     _ = resume(the_four)
     saved = read_file("hunt.log") else panic("the hunt was saved")
-    write_file("hunt.log", each("{saved}\{\"cha", "{saved}\u{0}\u{0}\"}\n", Text(saved.trim_end())))
-    _ = resume("mast 211 3\n")
+    (contents, notice) = each<(Text, Str)>(
+      ("{saved}\{\"cha", "foxlog: hunt.log: line 6 is torn, so dropping 5 bytes: \{\"cha\n"),
+      ("{saved}\u{0}\u{0}\"}\n", "foxlog: hunt.log: line 6 is torn, so dropping 5 bytes: \"}\n"),
+      (saved.trim_end(), ""),
+    )
+    write_file("hunt.log", contents)
+    result = run_command(kept, input: "mast 211 3\n")
+    expect result.exit_code == 0 and result.stderr == notice
     expect resume().starts_with("Resumed:\n{four_listed}\n#5 Radio Mast 211.0° ±3.0°\nFix: ")
   })
 }
@@ -352,6 +359,16 @@ fn resumed_after(lines: [Str]) -> Text {
   answers = run_command("example.csv", input: "{lines.join("\n")}\nlist\n").stdout
   list = answers.trim_end().split_text("\n\n").last() else panic("list is answered")
   if list.starts_with("The log is empty.") { "" } else { "Resumed:\n{list}\n\n" }
+}
+
+// Standard error has to have the notice if the file's end is torn, and nothing else.
+fn resume_after_faults() -> Text {
+  found = read_file_bytes("hunt.log") else []
+  size = records.intact_size(found)
+  notice = "foxlog: hunt.log: {records.torn_notice(found[..size], found[size..])}\n"
+  result = run_command(kept)
+  expect result.exit_code == 0 and result.stderr == if size < found.size { notice } else { "" }
+  result.stdout
 }
 
 test "whatever fails, a hunt reopens with each answered change and no refused one" with scenarios {
@@ -371,7 +388,7 @@ test "whatever fails, a hunt reopens with each answered change and no refused on
       .filter(index => not result.stderr.contains("line {index + 1}: "))
       .map(index => lines[index])
     answered = result.stdout.count("\n\n")
-    reopened = resume()
+    reopened = resume_after_faults()
     is_cut_short =
       result.exit_code is 137 | 143 or result.stderr.contains("may or may not have been")
     if is_cut_short and reopened != resumed_after(accepted[..answered]) {
@@ -406,11 +423,21 @@ test "a change that can be neither saved nor taken back stops the run, unanswere
   })
 }
 
+// The notice of a torn end is no part of the hunt's state. Other messages still get through.
+fn main_without_notice() -> u8 {
+  with Stderr = FakeStderr.new() { main() }
+}
+
 test "a change is made whole or not at all, even if the recovery is cut short too" with scenarios {
-  with_tool(() => {
-    _ = resume(the_four)
-    check_all_or_nothing(kept, input: "correct 4 mill 249 2\n", reads: [kept])
-  })
+  scenarios.run(
+    main_without_notice,
+    autostart: false,
+    files: [("example.csv", example.bytes)],
+    () => {
+      _ = resume(the_four)
+      check_all_or_nothing(kept, input: "correct 4 mill 249 2\n", reads: [kept])
+    },
+  )
 }
 
 test "two runs that start at once don't mix their changes" with scenarios {
@@ -658,7 +685,7 @@ test "however its end is damaged, a hunt loses no byte that it doesn't tell of" 
     } else {
       // A torn heading is written afresh.
       intact = if damaged.starts_with(records.heading) { left } else { [] }
-      lost = (damaged.size - intact.size).with_noun("byte", "bytes")
+      lost = "{damaged.size - intact.size} byte"
       told = "line {intact.count(byte => byte == '\n') + 1} is torn, so dropping {lost}"
       expect damaged.starts_with(intact) and result.stderr.starts_with("foxlog: hunt.log: {told}")
       expect result.stderr.count("\n") == 1
