@@ -693,3 +693,13 @@ test "however its end is damaged, a hunt loses no byte that it doesn't tell of" 
     }
   })
 }
+
+test "at a terminal, Tab completes a numbered name" with scenarios {
+  with_tool(() => {
+    write_file("example.csv", "{example}\nCheckpoint 2,0,0\nCheckpoint 12,1,1\nHill 305,2,2")
+    app = start_command("example.csv", has_terminal: true)
+    press(app, "", "fox>")
+    press(app, "check 2\t4", "fox> Checkpoint 2 4")
+    press(app, "\u{3}hill 30\t4", "fox> Hill 305 4")
+  })
+}

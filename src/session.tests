@@ -362,3 +362,57 @@ test "a reload whose read is interrupted is refused" {
     == :refuse("the landmarks weren't reloaded: the read was interrupted")
   expect book == the_four()
 }
+
+fn with_numbered_names() -> Logbook {
+  others: List<Str> = ["Mast 12", "Hill 305", "Post 07", "Junction 14/15"]
+  rows = others.map(name => "{name},0,0").join("\n")
+  Logbook(landmarks.parse("{example}\n{rows}"))
+}
+
+fn checkpoints() -> Logbook {
+  names = List.filled_by(12, index => "Checkpoint {index + 1}")
+  book_of(names.map(name => name[..]))
+}
+
+test "a number doesn't pick a name that has it only as part of a longer one" {
+  var book = with_numbered_names()
+  (name, angles) =
+    each(("mast 2", "47 3"), ("mast2", "47 3"), ("mast 1", "47 3"), ("hill 30", "15 3"))
+  expect respond(edit book, "{name} {angles}") == :refuse("no landmark matches \"{name}\"")
+}
+
+test "a whole number picks its name, whatever its leading zeros or its neighbours" {
+  var book = with_numbered_names()
+  (line, logged) = each(
+    ("mast 12 47 3", "Mast 12 47.0°"),
+    ("post 7 47 3", "Post 07 47.0°"),
+    ("junc 15 47 3", "Junction 14/15 47.0°"),
+    ("hill 30 15' 3", "Hill 305 30.3°"),
+  )
+  expect answer(edit book, line).starts_with("#1 {logged} ±3.0°\n")
+}
+
+test "a name with a longer number is no rival" {
+  var book = checkpoints()
+  expect respond(edit book, each("check 47 3", "check 2 95")) is :refuse(why)
+    and why.starts_with("\"check\" could be ")
+
+  (name, number) = each(("check 2", 2), ("cp2", 2), ("check 1", 1))
+  expect answer(edit book, "{name} 47 3").starts_with("#1 Checkpoint {number} 47.0°")
+
+  var masts = book_of(["Mast 1", "Mast 137"])
+  expect answer(edit masts, "mast 1 137 2").starts_with("#1 Mast 1 137.0° ±2.0°\n")
+}
+
+test "Tab finishes a number that's begun, and never changes one" {
+  expect completions(checkpoints(), "check 2") == ["Checkpoint 2 "]
+
+  book = with_numbered_names()
+  expect completions(book, each("hill 30", "hill 3")) == ["Hill 305 "]
+  expect completions(book, "post 0") == ["Post 07 "]
+  expect completions(book, each("mast 2", "hill 05", "hill 30 ", "30 hill")).is_empty()
+
+  masts = book_of(["Mast 103", "Mast 137", "Mast 213", "Marsh Street 139"])
+  expect completions(masts, "mast 13") == ["Mast 137 "]
+  expect completions(masts, "mast 1").sorted() == ["Marsh Street 139 ", "Mast 103 ", "Mast 137 "]
+}
