@@ -1,3 +1,4 @@
+import random
 import ./hunts { example }
 import ./landmarks { Landmark }
 
@@ -415,4 +416,47 @@ test "Tab finishes a number that's begun, and never changes one" {
   masts = book_of(["Mast 103", "Mast 137", "Mast 213", "Marsh Street 139"])
   expect completions(masts, "mast 13") == ["Mast 137 "]
   expect completions(masts, "mast 1").sorted() == ["Marsh Street 139 ", "Mast 103 ", "Mast 137 "]
+}
+
+// With so few digits, one number is often part of another.
+fn draw_number(edit rng: random.Rng) -> Text {
+  List.filled_by(rng.between(1, 3), _ => "{rng.below(3)}").join("")
+}
+
+fn values_in(text: Str) -> List<Int> {
+  text.split_in(ascii_set_where(c => c is not '0'..='9')).filter_map(part => part.to_int())
+}
+
+test "a number that's typed in a name stands for just that number, unless Tab is finishing it" {
+  var rng = random.new(1), logged = 0, finished = 0
+  for _ in 0..5000 {
+    names = Set.of(List.filled_by(rng.between(1, 4), _ => {
+      second = if rng.below(2) == 0 { "" } else { "/{draw_number(edit rng)}" }
+      "{["Mast ", "Mast", "Hill "][rng.below(3)]}{draw_number(edit rng)}{second}"
+    })).keys()
+
+    var book = book_of(names.map(name => name[..]))
+    first = if rng.below(4) == 0 { "{draw_number(edit rng)} " } else { "" }
+    last = draw_number(edit rng)
+    typed = "{["mast ", "mt", "h ", ""][rng.below(4)]}{first}{last}"
+    if respond(edit book, "{typed} 47 3") is :show(_) {
+      name = book.landmarks[book.entries[0].landmark].name
+      expect values_in(typed).all(value => values_in(name).has(value))
+      logged += 1
+    }
+
+    for name in completions(book, typed) {
+      expect values_in(first).all(value => values_in(name).has(value))
+      if values_in(name).has(values_in(last)[0]) { continue }
+
+      // Some number in the name goes on from the last one, with or without its leading zeros.
+      expect name.contains(" {last}")
+        or name.contains("t{last}")
+        or name.contains("/{last}")
+        or values_in(name).any(value => "{value}".starts_with("{values_in(last)[0]}"))
+      finished += 1
+    }
+  }
+
+  expect logged >= 300 and finished >= 300
 }
