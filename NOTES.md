@@ -2,10 +2,11 @@
 
 ## Open questions about the spec
 
-- **What should `reload` do if I've taken out or renamed a landmark that the hunt still needs?** To
-  go ahead would break rules 2 and 15, and leave a hunt that rule 17 won't reopen. So I took it as a
-  list that can't be used: the line is refused, and names what's missing. That goes for a struck
-  bearing's landmark too, and for one that only `undo` could bring back, with or without `--log`.
+- **Should `post 7 95` be refused, with Post 07 listed?** It's logged as 7.0° ±95°, though the
+  accuracy may be missing. Leading zeros don't count in fitting a name, but the rule about a bearing
+  that's a word of the name still compares it as typed, since I wasn't asked to change that.
+- **Should `mast 012` pick Mast 12?** It has the right number, but names that do are graded as
+  before, and Mast 12 has no 0 to match. So it's refused.
 
 ## Rules that must always hold
 
@@ -46,7 +47,7 @@
     A change that can be neither saved nor removed from the file stops the run with 2.
 17. A bearing belongs to the landmark with that very name, at its present coordinates. If a name has
     gone that the log has, or that `undo` could bring back, the hunt doesn't open, and a `reload` is
-    refused.
+    refused, and names what's missing. That goes for a struck bearing too, and without `--log`.
 18. A refusal to start says why, exits with 2, and leaves the hunt's file untouched. Without
     `--log`, nothing is written.
 19. A `reload` that's refused changes nothing.
@@ -59,6 +60,8 @@
     refused, the file is left alone, and the run goes on.
 24. Opening a hunt never removes anything from its file without telling me. A last line that's
     complete JSON isn't torn, so it's never removed.
+25. A number that I type in a name never stands for a different number. A name fits only if each
+    whole run of digits that I typed is a whole run in it, leading zeros aside.
 
 ## Other rules that a user would notice
 
@@ -69,8 +72,10 @@
 - A line is refused if its bearing, as typed, is a word of any name that fits what was typed, unless
   the name as typed already has that word. Words are split at spaces, whatever their case, and
   without any `, ; ( ) [ ] #` round them. So 14 is a word of "Junction 14, North", but not of "A14".
-- Any fit counts for that, however much worse than the picked one. So with "Mast 1" and "Mast 137"
-  listed, `mast 1 137 2` is refused, and has to be typed as `mast 1 137.0 2`.
+- Any fit counts for that, however much worse than the picked one. So with "Mast" and "Mast 137"
+  listed, `mast 137 2` is refused, and has to be typed as `mast 137.0 2`.
+- Tab gives the name that would be picked, if there is one. Otherwise it may finish a number that's
+  just before the cursor, so `hill 30` becomes Hill 305, but `mast 2` never becomes Mast 12.
 - The number after `strike` or `correct` is just digits, with any `#` touching them. So
   `strike 47.5 3` and `strike -10 3` are bearings. So are `list 47 3`, `undo 47 3` and `reload 47 3`.
 - What follows the number in a correction is always a bearing, even if it looks like a command.
@@ -78,9 +83,10 @@
 - `list` ends with the report in an empty log too.
 - On resuming or reloading, a bearing's name has to match in case and accents too. A name that was
   only in changes that I've undone may go.
-- A whole name picks its landmark. Failing that, the names that have each typed word unbroken are
-  considered, and then those with its letters in order. If several fit, the line is refused and
-  they're listed. Case is ignored, and so are accents, except to tell two whole names apart.
+- A whole name picks its landmark. Failing that, of the names with the typed numbers, those that
+  have each typed word unbroken are considered, and then those with its letters in order. If several
+  fit, the line is refused and they're listed. Case is ignored, and so are accents, except to tell
+  two whole names apart.
 - A landmark list is refused if it's empty, or has a blank name, a name twice, or a coordinate
   beyond 100,000 km. Other columns are ignored.
 - A torn heading is told of like any torn line. If the notice of a torn end can't be written, the

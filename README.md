@@ -38,6 +38,8 @@ deviation in degrees.
     Set aside: #4 Old Mill 290.0° ±2.0° misses the ellipse by 17.6σ (limit 3σ)
 
 - Degrees and minutes can be `132:30`, `132d30`, `132°30'` or `132 30'`.
+- A number in a name has to be typed whole. `check 2` picks Checkpoint 2, and never Checkpoint 12.
+  Leading zeros can be left out, and Tab can finish a number that you've begun.
 - With a landmark called Junction 14, `junc 14 95` is refused, since the accuracy may be missing.
   For a bearing of 14° from there, type `junc 14.0 3` or `junc 14 14 3`. That goes for every name
   that fits, so `junction 14 95` is refused even if another landmark is called Junction.
@@ -165,6 +167,8 @@ it in about 8 in 10 of the hunts that would be in the first row.
 - Every logged bearing is from a landmark in the loaded list.
 - The log never guesses: a landmark is picked just when its name fits, and every other name fits
   worse. Grading how well one name fits is only tested.
+- The name that's picked has every number that you typed in it. Finding and comparing the numbers,
+  and what Tab does with them, are only tested.
 - A line that isn't a command adds its bearing to the end of the log just when it can be read, picks
   a landmark and is saved. The exception is a bearing that could be part of a name that fits, as in
   `junc 14 95`, which is refused. Splitting a name into words is only tested.

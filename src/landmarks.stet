@@ -51,27 +51,40 @@ pub fn parse(text: Str) -> List<Landmark> {
   landmarks
 }
 
-// Returns the landmarks whose names have the typed letters in order, best first.
-pub fn matches(landmarks: [Landmark], fragment: Str) -> List<Size> {
-  names = landmarks.map(landmark => text_search.fold(landmark.name))
-  fuzzy.query(text_search.fold(tidy_spaces(fragment))).best_match_indexes(names, names.size)
+const not_digits = ascii_set_where(c => c is not '0'..='9')
+
+// The whole runs of digits. Folding has turned other scripts' digits into these.
+fn numbers_in(folded: Str) -> List<Text> {
+  folded.split_in(not_digits).filter(run => not run.is_empty()).map(run => Text(run))
+}
+
+fn without_leading_zeros(number: Str) -> Str { number[min(number.skip(0, "0"), number.size - 1)..] }
+
+fn has_number(numbers: [Text], number: Str) -> Bool {
+  numbers.any(listed => without_leading_zeros(listed) == without_leading_zeros(number))
 }
 
 // How well a name fits what was typed, from worst to best.
 pub type Fit = not_at_all | letters_in_order | unbroken_words | whole_but_for_accents | whole
 
 // What was typed, in the forms that it's compared in.
-pub type Typed { key: Text, folded: Text, query: fuzzy.Query }
+pub type Typed { key: Text, folded: Text, query: fuzzy.Query, numbers: List<Text> }
 
 pub fn Typed.new(fragment: Str) -> Typed {
   tidy = tidy_spaces(fragment)
   folded = text_search.fold(tidy)
-  Typed { key: unicode.name_key(tidy), query: fuzzy.query(folded), folded }
+  Typed {
+    key: unicode.name_key(tidy),
+    query: fuzzy.query(folded),
+    numbers: numbers_in(folded),
+    folded,
+  }
 }
 
 fn Typed.is_whole(self, name: Str) -> Bool { unicode.name_key(name) == @key }
 
-pub fn Typed.fit(self, name: Str) -> Fit {
+// How well the name fits, taking digits for letters like any others.
+fn Typed.grade(self, name: Str) -> Fit {
   claim (result is :whole) == @is_whole(name)
 
   if @is_whole(name) { return :whole }
@@ -81,6 +94,17 @@ pub fn Typed.fit(self, name: Str) -> Fit {
   if folded == @folded { return :whole_but_for_accents }
   if @folded.words().all(word => folded.contains(word)) { return :unbroken_words }
   if @query.score(folded) is none { :not_at_all } else { :letters_in_order }
+}
+
+// Each typed number is one of the name's.
+fn Typed.is_numbered_as(self, name: Str) -> Bool {
+  @numbers.all(number => has_number(numbers_in(text_search.fold(name)), number))
+}
+
+pub fn Typed.fit(self, name: Str) -> Fit {
+  claim (result is :whole) == (@is_whole(name) and @is_numbered_as(name))
+
+  if @is_numbered_as(name) { @grade(name) } else { :not_at_all }
 }
 
 // Of the names that fit the fragment at all and have the word, the first that fits best.
@@ -112,6 +136,9 @@ pub fn pick(landmarks: [Landmark], fragment: Str) -> Pick {
         if other != picked { fits[other] < fits[picked] }
       }
   }
+
+  // Each number that was typed is a whole number in the name that's picked.
+  claim if result is :one(picked) { Typed(fragment).is_numbered_as(landmarks[picked].name) }
 
   // It gives up only if no name fits, or if two fit equally well and none fits better.
   claim (result is :no_match) == every fit in fits { fit == Int(Fit.not_at_all) }
@@ -151,4 +178,34 @@ pub fn pick(landmarks: [Landmark], fragment: Str) -> Pick {
   if best is :not_at_all { return :no_match }
   if closest is [index] { return :one(index) }
   :several(closest.sorted_by(index => typed.rank(landmarks[index].name)))
+}
+
+// The name has each typed number, but for the last, which only has to begin one of the name's.
+fn Typed.could_be_numbered_as(self, name: Str) -> Bool {
+  begun = @numbers.last() else return true
+  numbers = numbers_in(text_search.fold(name))
+  @numbers[..@numbers.size - 1].all(number => has_number(numbers, number))
+    and numbers.any(number => {
+      number.starts_with(begun)
+        or without_leading_zeros(number).starts_with(without_leading_zeros(begun))
+    })
+}
+
+// The landmarks that the fragment could be finished as, best first. There's just one if it would be
+// picked, or if it fits best once a number at the fragment's very end may go on.
+pub fn completions(landmarks: [Landmark], fragment: Str) -> List<Size> {
+  if pick(landmarks, fragment) is :one(index) { return [index] }
+
+  typed = Typed(fragment)
+  is_in_number = text_search.fold(fragment).bytes.last() is some('0'..='9')
+  names = landmarks.map(landmark => text_search.fold(landmark.name))
+  rivals = typed.query.best_match_indexes(names, names.size).filter(index => {
+    name = landmarks[index].name
+    if is_in_number { typed.could_be_numbered_as(name) } else { typed.is_numbered_as(name) }
+  })
+
+  if not is_in_number { return rivals }
+  best = rivals.map(index => Int(typed.grade(landmarks[index].name))).max()
+  closest = rivals.filter(index => Int(typed.grade(landmarks[index].name)) == best)
+  if closest.size == 1 { closest } else { rivals }
 }

@@ -42,11 +42,7 @@ pub fn resumed(book: Logbook) -> Text? {
 
 // What Tab may put in place of the text before the cursor: a name, and a space for the bearing.
 pub fn completions(book: Logbook, typed: Str) -> List<Text> {
-  if landmarks.pick(book.landmarks, typed) is :one(index) {
-    return ["{book.landmarks[index].name} "]
-  }
-
-  landmarks.matches(book.landmarks, typed).map(index => "{book.landmarks[index].name} ")
+  landmarks.completions(book.landmarks, typed).map(index => "{book.landmarks[index].name} ")
 }
 
 // What was typed may have come through a pipe, so it mustn't be able to control the terminal.
