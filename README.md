@@ -102,8 +102,8 @@ where you stopped, and `undo` still reaches back to the start.
 
 - Each change is on disk before it's answered, and is refused if it can't be saved.
 - Before each change, the file is read and compared with what this run last left there. If it
-  differs, or has been moved or replaced, or its link points elsewhere, the change is refused and the
-  file is left alone. The run goes on, so you can still `list`. Put the file back, or start again.
+  differs, or has been moved or replaced, or its link points elsewhere, the change is refused and
+  the file is left alone. The run goes on, so you can `list`. Put the file back, or start again.
 - A file that's only touched, or overwritten in place with the same bytes, is still yours. Another
   file that's renamed over it isn't, even with the same bytes.
 - A write by another program during a save, between that check and the sync, can get past it. The
@@ -284,6 +284,7 @@ and relinked, and a change has to be saved just if the file is as the run left i
 
 **The text.** The log and its report are compared with a plain model, over drawn runs of commands
 and reloads. Reading angles and grading names are compared with plain versions of their rules. The
-numbers in the report are read back and compared with the fix. Reading the landmarks, the wording of
-`list` and the other answers, the prompt, Tab, the screen through `tee`, the exit codes, and that
-each answer is printed are tested by examples and by running the program.
+numbers in the report are read back and compared with the fix. Numbered names are drawn, typed and
+completed. Reading the landmarks, the wording of `list` and the other answers, the prompt, the rest
+of Tab, the screen through `tee`, the exit codes, and that each answer is printed are tested by
+examples and by running the program.
