@@ -1,9 +1,8 @@
 import file_details
 import system { FakeDisk }
+import ./fixtures { named }
 
 with Fs, Disk, FileInfo, FileControl = FakeDisk.new()
-
-const mill: List<Landmark> = [Landmark { name: "Mill", east: 0.0, north: 0.0 }]
 
 // The run is given hunt.log, which begins as a link to real.log.
 type Step =
@@ -28,7 +27,7 @@ test "whatever else is done to it, a change is saved just if the file is as this
 ) {
   real = io.open_to_write("real.log")
   link_to("real.log")
-  var (_, hunt) = open("hunt.log", mill)
+  var (_, hunt) = open("hunt.log", named(["Mill"]))
   var left = real.read_all(), is_linked = true
   for step in steps {
     match step {
@@ -70,6 +69,6 @@ test "a torn end stays in the file if the operator can't be told of it" {
   torn = "{records.heading}\{\"cha"
   io.save("hunt.log", torn)
   Stderr.write.answer_next(:failed(:full))
-  expect open("hunt.log", mill) fails io.Error { reason: :full, .. }
+  expect open("hunt.log", named(["Mill"])) fails io.Error { reason: :full, .. }
   expect io.read_text("hunt.log") == torn
 }

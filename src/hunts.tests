@@ -2,17 +2,9 @@
 import random
 import vectors { vec2 }
 import ./angles { Accuracy }
+import ./fixtures { example_landmarks }
+import ./landmarks { Landmark }
 import ./stansfield { Fix, Point, Ray }
-
-pub const example = """
-  name,east,north
-  Water Tower,431200,5618400
-  North Car Park,430100,5622300
-  South Car Park,432900,5617100
-  Old Mill,434600,5621500
-  St Anne's Church,428700,5619600
-  Radio Mast,433800,5623400
-  """
 
 pub fn ray(east: F64, north: F64, degrees: F64, accuracy: F64) -> Ray {
   tenths = (degrees * 10.0).round().to_int() else panic("the bearing is finite")
@@ -73,20 +65,27 @@ pub fn one_sided_rays(edit rng: random.Rng, count: Size) -> List<Ray> {
   })
 }
 
-// One honest bearing each from three to six of the example's landmarks, on a fox anywhere in the
-// rectangle that they span. The map is shifted to put the fox at (0, 0).
+pub fn place_of(landmark: Landmark) -> Point { vec2(F64(landmark.east), F64(landmark.north)) }
+
+fn anywhere_among(edit rng: random.Rng, coordinates: [F64]) -> F64 {
+  (some(low), some(high)) = (coordinates.min(), coordinates.max()) else panic("there are some")
+  low + (high - low) * rng.float()
+}
+
+// A place anywhere in the rectangle that the example's landmarks span.
+pub fn example_fox(edit rng: random.Rng) -> Point {
+  east = anywhere_among(edit rng, example_landmarks.map(landmark => F64(landmark.east)))
+  north = anywhere_among(edit rng, example_landmarks.map(landmark => F64(landmark.north)))
+  vec2(east, north)
+}
+
+// One honest bearing each from three to six of the example's landmarks, on a fox among them. The
+// map is shifted to put the fox at (0, 0).
 pub fn example_rays(edit rng: random.Rng) -> List<Ray> {
-  var places: List<Point> = [
-    vec2(2500.0, 1300.0),
-    vec2(1400.0, 5200.0),
-    vec2(4200.0, 0.0),
-    vec2(5900.0, 4400.0),
-    vec2(0.0, 2500.0),
-    vec2(5100.0, 6300.0),
-  ]
+  var places = example_landmarks.map(landmark => place_of(landmark))
   rng.shuffle(edit places)
   places.truncate(3 + rng.below(4))
-  fox = vec2(5900.0 * rng.float(), 6300.0 * rng.float())
+  fox = example_fox(edit rng)
   places.map(place => {
     origin = place - fox
     accuracy = [2.0, 3.0, 5.0, 10.0, 15.0][rng.below(5)]

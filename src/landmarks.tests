@@ -1,8 +1,5 @@
 import random
-
-fn named(names: [Str]) -> List<Landmark> {
-  names.map(name => Landmark { name, east: 0.0, north: 0.0 })
-}
+import ./fixtures { named }
 
 fn problem(rows: Str) -> Text {
   _ = parse("name,east,north\n{rows}") catch e { return e.message }
@@ -123,9 +120,7 @@ test "it picks as a plain reading of the rule does, in a short list or a long on
   for _ in 0..lists {
     names = List.filled_by(count, _ => draw_words(edit rng))
     typed = draw_words(edit rng)
-    landmarks = names.map(name => {
-      Landmark { name: spell(name, letter => letter.typed), east: 0.0, north: 0.0 }
-    })
+    landmarks = named(names.map(name => spell(name, letter => letter.typed)))
 
     expected = best_fits(names, typed)
     match pick(landmarks, spell(typed, letter => letter.typed)) {

@@ -6,7 +6,7 @@ import server/scenarios {
   write_file,
 }
 import unix { FakeStderr, Stderr }
-import ./hunts { example }
+import ./fixtures { example }
 
 const places = """
   name,east,north

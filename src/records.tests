@@ -1,14 +1,11 @@
 import ./angles
-
-fn named(names: [Str]) -> List<Landmark> {
-  names.map(name => Landmark { name, east: 0.0, north: 0.0 })
-}
+import ./fixtures { book_of, named }
 
 fn entry(landmark: Size) -> Entry { Entry { landmark, bearing: 225, accuracy: 20 } }
 
 // The log that the changes make, and its file. Any that it doesn't allow are left out.
-fn hunt(names: [Str], changes: [Change]) -> (Logbook, Text) {
-  var book = Logbook(named(names)), text = Text(heading)
+fn hunt(names: [Text], changes: [Change]) -> (Logbook, Text) {
+  var book = book_of(names), text = Text(heading)
   for change in changes {
     if not book.allows(change) { continue }
     text.add(line(record_of(book, change)))
@@ -18,11 +15,11 @@ fn hunt(names: [Str], changes: [Change]) -> (Logbook, Text) {
   (book, text)
 }
 
-fn reopen(names: [Str], contents: [u8]) -> Logbook {
+fn reopen(names: [Text], contents: [u8]) -> Logbook {
   read(named(names), contents[..intact_size(contents)])
 }
 
-fn problem(names: [Str], contents: [u8]) -> Text {
+fn problem(names: [Text], contents: [u8]) -> Text {
   _ = reopen(names, contents) catch e { return e.message }
   "none"
 }
@@ -54,7 +51,7 @@ fn changes_in(steps: [Step]) -> List<Change> {
 }
 
 test "a hunt reads back, with all that undo needs, whatever its names" (steps: Steps, odd: Text) {
-  names: List<Str> = ["Mill", "The \"Mill\" \\ \{café}", odd]
+  names: List<Text> = ["Mill", "The \"Mill\" \\ \{café}", odd]
   if names[..2].has(odd) { return }
   (book, text) = hunt(names, changes_in(steps))
   expect reopen(names, text) == book
@@ -82,7 +79,7 @@ test "a log takes a new list just if its file opens with it, and they then agree
   steps: Steps,
   picks: Picks,
 ) {
-  names: List<Str> = ["Old Mill", "Tower", "Mast"]
+  names: List<Text> = ["Old Mill", "Tower", "Mast"]
   (book, text) = hunt(names, changes_in(steps))
   edited = Set.of(picks).keys().map(index => names[index]) + ["old mill", "Tower Farm"]
   moved = book.with_landmarks(named(edited)) catch _ {
@@ -164,7 +161,7 @@ fn torn_forms(written: [u8]) -> List<List<u8>> {
 }
 
 test "however the last line is torn, its change is there whole or not at all" {
-  names: List<Str> = ["Café", "Café Royal"]
+  names: List<Text> = ["Café", "Café Royal"]
   earlier = List.filled(12, Change.add(entry(0)))
   change = each(Change.add(entry(1)), Change.strike(11), Change.correct(0, entry(1)), Change.undo)
   (before, start) = hunt(names, earlier)

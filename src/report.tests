@@ -1,29 +1,16 @@
 import random
 import vectors { vec2 }
-import ./calls
-import ./hunts { degrees_to, ellipses_to, example, is_facing_away }
-import ./landmarks
+import ./fixtures { enter, example_landmarks, example_log, log_of, placed }
+import ./hunts { degrees_to, ellipses_to, example_fox, is_facing_away, place_of }
 
 // These all look at (0, 0) on the bearings 0°, 90°, 225° and 180°.
-const places = "name,east,north\nSouth,0,-1000\nWest,-3000,0\nMill,1000,1000\nNorth,0,1000"
+const places: List<Text> = ["South,0,-1000", "West,-3000,0", "Mill,1000,1000", "North,0,1000"]
 
-fn Logbook.enter(edit self, call: calls.Call) { @apply(:add(@entry_for(call))) }
+fn status_after(lines: [Text]) -> Text { status(log_of(placed(places), lines)) }
 
-fn status_after(lines: [Str]) -> Text {
-  var book = Logbook(landmarks.parse(places))
-  for line in lines { book.enter(calls.parse(line)) }
-  status(book)
-}
+fn fix_line(lines: [Text]) -> Text { status(example_log(lines)).lines()[0] }
 
-fn example_log(lines: [Str]) -> Logbook {
-  var book = Logbook(landmarks.parse(example))
-  for line in lines { book.enter(calls.parse(line)) }
-  book
-}
-
-fn fix_line(lines: [Str]) -> Text { status(example_log(lines)).lines()[0] }
-
-fn example_fix(lines: [Str]) -> Fix {
+fn example_fix(lines: [Text]) -> Fix {
   :solved(solution) = example_log(lines).solve() else panic("these bearings have a fix")
   solution.fix
 }
@@ -92,14 +79,13 @@ test "the search starts from a landmark that's a poor fit itself" {
 }
 
 test "a sharp bearing from just past the others' crossing moves the fix to its landmark" {
-  rows = "A,200,-1000\nB,500,-1000\nC,-100,-400\nD,-300,600"
-  var book = Logbook(landmarks.parse("name,east,north\n{rows}"))
-  for line in ["a 340 3", "b 315 5", "c 305 1", "d 170 5"] { book.enter(calls.parse(line)) }
+  known = placed(["A,200,-1000", "B,500,-1000", "C,-100,-400", "D,-300,600"])
+  book = log_of(known, ["a 340 3", "b 315 5", "c 305 1", "d 170 5"])
   expect status(book).lines()[0] == "Fix: -100 E, -400 N, from 4 of 4 bearings"
 }
 
 test "the fix is at a team's landmark when the others cross behind it, in any order" {
-  var lines: List<Str> = ["mill 198 15", "north 154 15"]
+  var lines: List<Text> = ["mill 198 15", "north 154 15"]
   if each(false, true) { lines.reverse() }
   lines.insert(each(0..3), "south 352 2")
   expect fix_line(lines) == "Fix: 432900 E, 5617100 N, from 3 of 3 bearings"
@@ -143,7 +129,7 @@ const poor = "Poor fix: these bearings hardly give a distance, so ask for one fr
 const points_away = "points away from the fix, so ask the team to check it"
 
 test "a reversed bearing is set aside though it passes the ellipse, and the fix stays" {
-  lines = ["north 129 15", "mill 105 10", "mill 121 5", "north 110 2", "mill 301 2"]
+  lines: List<Text> = ["north 129 15", "mill 105 10", "mill 121 5", "north 110 2", "mill 301 2"]
   text = status(example_log(lines))
   expect is_fix_near(text, (440_044.0, 5_618_620.0), 2.0, "4 of 5")
   expect text.contains("±6090 m along") and text.contains("±327 m across")
@@ -159,7 +145,7 @@ test "a bearing that points away doesn't draw the fix onto its landmark" {
 }
 
 test "nor does it draw a distant fix there" {
-  lines = ["tower 137 15", "north 136 15", "church 136 15", "tower 114 15", "mill 39 3"]
+  lines: List<Text> = ["tower 137 15", "north 136 15", "church 136 15", "tower 114 15", "mill 39 3"]
   text = status(example_log(lines))
   expect text.lines()[0] == fix_line(lines[..4]).replace("4 of 4", "4 of 5")
   expect remarks(text) == "Set aside: #5 Old Mill 39.0° ±3.0° {points_away}\n{poor}"
@@ -172,7 +158,7 @@ test "two others are enough to set aside a bearing that points away" {
 }
 
 test "a bearing that's just 90° off the fix doesn't point away, and one a tenth further does" {
-  lines = ["south 0 2", "west 90 1"]
+  lines: List<Text> = ["south 0 2", "west 90 1"]
   expect remarks(status_after([lines[0], lines[1], "north {each(90, 270)} 40"]))
     == "Set aside: none"
   expect status_after([lines[0], lines[1], "north {each(89.9, 270.1)} 40"]).ends_with(points_away)
@@ -186,21 +172,15 @@ test "no bearing points away from a fix at its own landmark" {
 const wavers = "wavers: it passes this ellipse, but spoils the fix once it's let in"
 const distant_fox: List<Text> = ["tower 145 10", "mast 154 10", "north 141 5", "south 148 15"]
 
-fn status_with(agreeing: [Text], last: Str) -> Text {
-  var book = example_log(agreeing.map(line => line[..]))
-  book.enter(calls.parse(last))
-  status(book)
-}
-
 test "one wild bearing doesn't overrule four that agree" {
   (degrees, why) = each((56, wavers), (36, points_away))
-  text = status_with(distant_fox, "church {degrees} 3")
+  text = status(example_log(distant_fox + ["church {degrees} 3"]))
   expect is_fix_near(text, (447_665.0, 5_598_286.0), 50.0, "4 of 5")
   expect remarks(text) == "Set aside: #5 St Anne's Church {degrees}.0° ±3.0° {why}\n{poor}"
 }
 
 test "nor does it overrule eight, in a log that's searched" {
-  text = status_with(distant_fox + distant_fox, "church 56 3")
+  text = status(example_log(distant_fox + distant_fox + ["church 56 3"]))
   expect is_fix_near(text, (447_665.0, 5_598_286.0), 50.0, "8 of 9")
   expect remarks(text) == "Set aside: #9 St Anne's Church 56.0° ±3.0° {wavers}\n{poor}"
 }
@@ -212,7 +192,7 @@ test "a bearing that would spoil the fix of three others doesn't leave the log w
 }
 
 test "a fix that hardly has a distance is printed, and called poor until a bearing gives one" {
-  lines = ["church 118 2", "tower 295 5", "mast 222 5"]
+  lines: List<Text> = ["church 118 2", "tower 295 5", "mast 222 5"]
   before = status(example_log(lines[..2]))
   expect is_fix_near(before, (429_223.0, 5_619_322.0), 2.0, "2 of 2")
   expect before.contains("±13136 m along") and remarks(before) == "Set aside: none\n{poor}"
@@ -225,8 +205,8 @@ test "a fix that hardly has a distance is printed, and called poor until a beari
 }
 
 test "a distant landmark whose bearing is set aside doesn't save a fix from being poor" {
-  var book = Logbook(landmarks.parse("{example}\nFar Hill,500000,5619000"))
-  for line in ["church 118 2", "tower 295 5", "hill 90 2"] { book.enter(calls.parse(line)) }
+  known = example_landmarks + placed(["Far Hill,500000,5619000"])
+  book = log_of(known, ["church 118 2", "tower 295 5", "hill 90 2"])
   expect status(book).contains("±13136 m along") and status(book).ends_with(poor)
 }
 
@@ -250,7 +230,7 @@ test "three bearings that agree give a fix, though no start of the search leads 
 }
 
 test "six bearings that agree aren't set aside for three that meet at a landmark" {
-  lines = [
+  lines: List<Text> = [
     "north 143 15", "south 305 5", "church 178 15", "tower 192 2",
     "tower 291 10", "tower 122 15", "tower 144 10", "tower 134 3",
   ]
@@ -258,7 +238,7 @@ test "six bearings that agree aren't set aside for three that meet at a landmark
 }
 
 test "in a longer log, a wild bearing doesn't hide seven that agree on a distant fox" {
-  lines = [
+  lines: List<Text> = [
     "south 282 10", "mill 276 15", "tower 264 15", "church 284 15", "north 202 2",
     "mast 157 5", "church 284 10", "mill 270 2", "church 277 10",
   ]
@@ -279,10 +259,9 @@ test "bearings that fan out every way don't put the fix off the Earth" {
 }
 
 test "a sharp team at the fix can keep calling in, and the fix stays" {
-  var book = Logbook(landmarks.parse("name,east,north\nA,0,0\nB,-8000,-8000\nC,8000,-8000"))
-  for line in ["b 50 15", "c 310 15"] { book.enter(calls.parse(line)) }
+  var book = log_of(placed(["A,0,0", "B,-8000,-8000", "C,8000,-8000"]), ["b 50 15", "c 310 15"])
   for count in 3..=10 {
-    book.enter(calls.parse("a 0 0.1"))
+    enter(edit book, "a 0 0.1")
     expect status(book).lines()[0] == "Fix: 0 E, 0 N, from {count} of {count} bearings"
   }
 }
@@ -292,13 +271,13 @@ test "a fix at a landmark has an ellipse of some width" {
 }
 
 test "a metre from a landmark, the ellipse allows for a fox further up the bearing" {
-  lines = ["north 358 10", "church 25 2", "mill 276 3"]
+  lines: List<Text> = ["north 358 10", "church 25 2", "mill 276 3"]
   expect fix_line(lines) == "Fix: 430100 E, 5622301 N, from 3 of 3 bearings"
   expect ellipses_to(example_fix(lines), vec2(430_110.0, 5_622_400.0)) <= 3.0
 }
 
 test "at a landmark, the ellipse allows for a fox further up the bearing" {
-  lines = ["mast 253 2", "church 27 5", "mill 262 15", "south 331 3", "north 283 5"]
+  lines: List<Text> = ["mast 253 2", "church 27 5", "mill 262 15", "south 331 3", "north 283 5"]
   expect fix_line(lines) == "Fix: 430100 E, 5622300 N, from 5 of 5 bearings"
   expect ellipses_to(example_fix(lines), vec2(429_900.0, 5_622_330.0)) <= 3.0
 }
@@ -320,13 +299,13 @@ test "far from every team, all of the bearings agree, but a likelier choice of t
 // A log of bearings on a fox among the example's landmarks, of which about one in four is wild.
 fn drawn_log(edit rng: random.Rng) -> Logbook {
   var book = example_log([])
-  fox = vec2(428_700.0 + 5900.0 * rng.float(), 5_617_100.0 + 6300.0 * rng.float())
+  fox = example_fox(edit rng)
   for _ in 0..rng.between(2, 12) {
     team = copy book.landmarks[rng.below(6)]
     accuracy = [0.1, 2.0, 5.0, 15.0][rng.below(4)]
     error = if rng.below(4) == 0 { 360.0 * rng.float() } else { accuracy * rng.normal() }
-    degrees = degrees_to(vec2(F64(team.east), F64(team.north)), fox) + error
-    book.enter(calls.parse("{team.name} {degrees.to_fixed(1)} {accuracy}"))
+    degrees = degrees_to(place_of(team), fox) + error
+    enter(edit book, "{team.name} {degrees.to_fixed(1)} {accuracy}")
   }
 
   book
@@ -394,7 +373,7 @@ test "a fix is called poor just when it's longer than the range to the furthest 
     var furthest_used = 0.0
     for index, logged in book.entries {
       team = book.landmarks[logged.landmark]
-      range = (solution.fix.position - vec2(F64(team.east), F64(team.north))).length()
+      range = (solution.fix.position - place_of(team)).length()
       if solution.used[index] { furthest_used = max(furthest_used, range) }
     }
 
@@ -407,28 +386,26 @@ test "a fix is called poor just when it's longer than the range to the furthest 
 }
 
 test "a fix west and south of the grid's origin keeps its signs" {
-  var book = Logbook(landmarks.parse("name,east,north\nA,-250.4,-2000\nB,-2000,-70.6"))
-  for line in ["a 0 2", "b 90 2"] { book.enter(calls.parse(line)) }
+  book = log_of(placed(["A,-250.4,-2000", "B,-2000,-70.6"]), ["a 0 2", "b 90 2"])
   expect status(book).lines()[0] == "Fix: -250 E, -71 N, from 2 of 2 bearings"
 }
 
 test "with teams in line or side by side, the fix is the likeliest place, though it's far off" {
-  abc = "name,east,north\nA,-1418,1681\nB,1342,-1360\nC,1307,-1337"
-  (list, typed, place) = each(
+  abc = placed(["A,-1418,1681", "B,1342,-1360", "C,1307,-1337"])
+  (known, typed, place) = each(
     (
-      example,
+      example_landmarks,
       "south 303 2,tower 297 2,church 296 5,south 305 3,tower 300 2,church 294 5",
       vec2(425651.0, 5621408.0),
     ),
     (
-      example,
+      example_landmarks,
       "south 297 2,tower 297 5,church 301 3,south 300 2,tower 293 3",
       vec2(423194.0, 5622455.0),
     ),
     (abc, "a 170.3 20,b 209.6 10,c 194.4 2,c 211.3 15", vec2(92.0, -5805.0)),
   )
-  var book = Logbook(landmarks.parse(list))
-  for line in typed.split(',') { book.enter(calls.parse(line)) }
+  book = log_of(known, typed.split(',').map(line => Text(line)))
 
   :solved(solution) = book.solve() else panic("these bearings have a fix")
   expect (solution.fix.position - place).length() < 2.0

@@ -87,14 +87,15 @@ fn with_wild(edit rng: random.Rng, take rays: List<Ray>, count: Size) -> List<Ra
   rays
 }
 
-fn is_in_line(line: Ray, fix: Fix) -> Bool {
+// The bearing agrees with the fix. This is the model's own version of `agrees`.
+fn model_agrees(line: Ray, fix: Fix) -> Bool {
   fix.miss(line) <= 3.0 and not is_facing_away(line, fix)
 }
 
-// The fix from the group, if there is one, and all of the group are in line with it.
+// The fix from the group, if there is one, and all of the group agree with it.
 fn sound_fix(group: [Ray]) -> Fix? {
   fix = try stansfield.locate(group)
-  if group.all(line => is_in_line(line, fix)) { fix } else { none }
+  if group.all(line => model_agrees(line, fix)) { fix } else { none }
 }
 
 // The least cost of any group that the rules in NOTES.md allow, from trying every group.
@@ -106,7 +107,7 @@ fn least_cost(rays: [Ray]) -> F64? {
     used = group.map(index => rays[index])
     fix = sound_fix(used) else continue
     is_allowed = indexes.all(other => {
-      if group.has(other) or not is_in_line(rays[other], fix) { return true }
+      if group.has(other) or not model_agrees(rays[other], fix) { return true }
       group.size >= 3 and sound_fix((group + [other]).sorted().map(index => rays[index])) is none
     })
 

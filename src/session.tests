@@ -1,10 +1,16 @@
 import random
-import ./hunts { example }
+import ./fixtures { book_of, example_landmarks, example_log, named, placed }
 import ./landmarks { Landmark }
 
 fn new_book() -> Logbook {
-  Logbook(landmarks.parse("name,east,north\nSouth,0,-1000\nWest,-3000,0\nUndo Farm,1000,1000"))
+  Logbook(placed(["South,0,-1000", "West,-3000,0", "Undo Farm,1000,1000"]))
 }
+
+const numbered_names: List<Text> = ["Junction 14", "Gate 3 North", "Old Mill"]
+const checkpoints: List<Text> = List.filled_by(12, index => "Checkpoint {index + 1}")
+
+const with_numbers: List<Landmark> =
+  example_landmarks + named(["Mast 12", "Hill 305", "Post 07", "Junction 14/15"])
 
 test "undo takes back the last bearing, and shows the fix as it was" {
   var book = new_book()
@@ -130,20 +136,14 @@ test "undo is refused in an empty log" {
 }
 
 test "a long list of rivals is cut short" {
-  rows = List.filled_by(9, index => "Gate {index},0,0").join("\n")
-  var book = Logbook(landmarks.parse("name,east,north\n{rows}"))
+  var book = book_of(List.filled_by(9, index => "Gate {index}"))
   expect respond(edit book, "gate 10 2") == :refuse(
     "\"gate\" could be Gate 0 or Gate 1 or Gate 2 or Gate 3 or Gate 4 or Gate 5 or 3 more"
   )
 }
 
-fn numbered_book() -> Logbook {
-  rows = "Junction 14,0,0\nGate 3 North,1000,0\nOld Mill,0,1000"
-  Logbook(landmarks.parse("name,east,north\n{rows}"))
-}
-
 test "a number in the name isn't taken for the bearing when the accuracy is forgotten" {
-  var book = numbered_book()
+  var book = book_of(numbered_names)
   (line, number) = each(("Junction 14 95", 14), ("junc 14 95", 14), ("gate 3 120", 3))
   expect respond(edit book, line) is :refuse(why)
     and why.contains("the accuracy may be missing")
@@ -152,7 +152,7 @@ test "a number in the name isn't taken for the bearing when the accuracy is forg
 }
 
 test "a landmark with a number in its name can still call in that bearing" {
-  var book = numbered_book()
+  var book = book_of(numbered_names)
   (line, logged) = each(
     ("junction 14 14 3", "Junction 14 14.0°"),
     ("junction 14.0 3", "Junction 14 14.0°"),
@@ -172,7 +172,7 @@ test "however a name is typed, a line is refused without its accuracy, and logge
     .map(index => words[index])
   degrees = each(3, 7, 14, 95, 140)
 
-  var book = Logbook(landmarks.parse("name,east,north\n\"{name}\",0,0"))
+  var book = book_of([name])
   expect respond(edit book, "{typed.join(" ")} {degrees}") is :refuse(_)
   expect book.entries.is_empty()
 
@@ -184,15 +184,11 @@ test "however a name is typed, a line is refused without its accuracy, and logge
 }
 
 test "the bearing that a refusal offers isn't in the name too" {
-  var book = Logbook(landmarks.parse("name,east,north\nKm 14.5,0,0"))
+  var book = book_of(["Km 14.5"])
   expect respond(edit book, "km 14.5 3") == :refuse(
     "14.5 is part of the name \"Km 14.5\", so the accuracy may be missing. If the bearing is 14.5, type it as 14.50"
   )
   expect respond(edit book, "km 14.50 3") is :show(text) and text.starts_with("#1 Km 14.5 14.5°")
-}
-
-fn book_of(names: [Str]) -> Logbook {
-  Logbook(landmarks.parse("name,east,north\n{names.map(name => "{name},0,0").join("\n")}"))
 }
 
 test "the bearing is looked for in every name that fits, and not just the one that's picked" {
@@ -228,12 +224,6 @@ fn answer(edit book: Logbook, line: Str) -> Text {
     :refuse(why) => panic("{line} was refused: {why}")
     :nothing => panic("the line is blank")
   }
-}
-
-fn example_log(lines: [Str]) -> Logbook {
-  var book = Logbook(landmarks.parse(example))
-  for line in lines { _ = answer(edit book, line) }
-  book
 }
 
 test "list shows every bearing, and then the report" {
@@ -364,26 +354,15 @@ test "a reload whose read is interrupted is refused" {
   expect book == the_four()
 }
 
-fn with_numbered_names() -> Logbook {
-  others: List<Str> = ["Mast 12", "Hill 305", "Post 07", "Junction 14/15"]
-  rows = others.map(name => "{name},0,0").join("\n")
-  Logbook(landmarks.parse("{example}\n{rows}"))
-}
-
-fn checkpoints() -> Logbook {
-  names = List.filled_by(12, index => "Checkpoint {index + 1}")
-  book_of(names.map(name => name[..]))
-}
-
 test "a number doesn't pick a name that has it only as part of a longer one" {
-  var book = with_numbered_names()
+  var book = Logbook(with_numbers)
   (name, angles) =
     each(("mast 2", "47 3"), ("mast2", "47 3"), ("mast 1", "47 3"), ("hill 30", "15 3"))
   expect respond(edit book, "{name} {angles}") == :refuse("no landmark matches \"{name}\"")
 }
 
 test "a whole number picks its name, whatever its leading zeros or its neighbours" {
-  var book = with_numbered_names()
+  var book = Logbook(with_numbers)
   (line, logged) = each(
     ("mast 12 47 3", "Mast 12 47.0°"),
     ("post 7 47 3", "Post 07 47.0°"),
@@ -394,7 +373,7 @@ test "a whole number picks its name, whatever its leading zeros or its neighbour
 }
 
 test "a name with a longer number is no rival" {
-  var book = checkpoints()
+  var book = book_of(checkpoints)
   expect respond(edit book, each("check 47 3", "check 2 95")) is :refuse(why)
     and why.starts_with("\"check\" could be ")
 
@@ -406,9 +385,9 @@ test "a name with a longer number is no rival" {
 }
 
 test "Tab finishes a number that's begun, and never changes one" {
-  expect completions(checkpoints(), "check 2") == ["Checkpoint 2 "]
+  expect completions(book_of(checkpoints), "check 2") == ["Checkpoint 2 "]
 
-  book = with_numbered_names()
+  book = Logbook(with_numbers)
   expect completions(book, each("hill 30", "hill 3")) == ["Hill 305 "]
   expect completions(book, "post 0") == ["Post 07 "]
   expect completions(book, each("mast 2", "hill 05", "hill 30 ", "30 hill")).is_empty()
@@ -435,7 +414,7 @@ test "a number that's typed in a name stands for just that number, unless Tab is
       "{["Mast ", "Mast", "Hill "][rng.below(3)]}{draw_number(edit rng)}{second}"
     })).keys()
 
-    var book = book_of(names.map(name => name[..]))
+    var book = book_of(names)
     first = if rng.below(4) == 0 { "{draw_number(edit rng)} " } else { "" }
     last = draw_number(edit rng)
     typed = "{["mast ", "mt", "h ", ""][rng.below(4)]}{first}{last}"
