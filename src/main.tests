@@ -703,3 +703,52 @@ test "at a terminal, Tab completes a numbered name" with scenarios {
     press(app, "\u{3}hill 30\t4", "fox> Hill 305 4")
   })
 }
+
+test "a reload names what's gone in the log's order, and a new run in the file's" with scenarios {
+  with_tool(() => {
+    app = start_with(kept, the_two)
+    expect enter(app, "correct 1 mill 249 2").starts_with("Corrected #1 ")
+    write_file("example.csv", "name,east,north\nRadio Mast,433800,5623400")
+    gone = "the hunt needs landmarks that are no longer listed"
+    expect enter(app, "reload")
+      .ends_with("{gone}: \"Old Mill\", \"North Car Park\", \"Water Tower\"\n")
+    app.close_input()
+    expect app.wait_for_exit(1s) == 1
+    expect refusal_to_start(kept)
+      == "foxlog: hunt.log: {gone}: \"Water Tower\", \"North Car Park\", \"Old Mill\"\n"
+  })
+}
+
+test "a hunt with Windows line ends, a byte-order mark or a blank line doesn't open"
+    with scenarios {
+  with_tool(() => {
+    _ = resume(the_two)
+    saved = saved_hunt()
+    (edited, why) = each<(Text, Str)>(
+      (saved.replace("\n", "\r\n"), "it isn't a hunt log"),
+      ("\u{feff}{saved}", "it isn't a hunt log"),
+      ("{saved}\n", "line 4 makes no sense"),
+    )
+    write_file("hunt.log", edited)
+    expect refusal_to_start(kept) == "foxlog: hunt.log: {why}\n"
+  })
+}
+
+test "a hunt of 40 sets aside just its wild bearings, and resumes with the same report"
+    with scenarios {
+  set_aside = List.filled_by(10, index => {
+    "Set aside: #{4 * index + 4} Old Mill 290.0° ±2.0° misses the ellipse by 18.5σ (limit 3σ)\n"
+  })
+
+  ending = """
+    #40 Old Mill 290.0° ±2.0°
+    Fix: 432071 E, 5620522 N, from 30 of 40 bearings
+    Ellipse (1σ): ±39 m along 21°/201°, ±24 m across
+    {set_aside.join("")}
+
+    """
+  with_tool(() => {
+    expect resume(the_four.repeat(10)).ends_with(ending)
+    expect resume().ends_with(ending)
+  })
+}

@@ -1,5 +1,5 @@
 import random
-import ./fixtures { book_of, example_landmarks, example_log, named, placed }
+import ./fixtures { book_of, example_landmarks, example_log, log_of, named, placed }
 import ./landmarks { Landmark }
 
 fn new_book() -> Logbook {
@@ -438,4 +438,36 @@ test "a number that's typed in a name stands for just that number, unless Tab is
   }
 
   expect logged >= 300 and finished >= 300
+}
+
+test "a name's leading zeros count in looking for a forgotten accuracy, and can't be added" {
+  var book = Logbook(with_numbers)
+  expect respond(edit book, "post 07 95") is :refuse(why)
+    and why.contains("the accuracy may be missing")
+  expect respond(edit book, "mast 012 47 3") == :refuse("no landmark matches \"mast 012\"")
+  expect answer(edit book, "post 7 95").starts_with("#1 Post 07 7.0° ±95.0°\n")
+}
+
+test "full-width digits in a name count as plain ones" {
+  var book = Logbook(with_numbers)
+  expect respond(edit book, "mast ２ 47 3") == :refuse("no landmark matches \"mast ２\"")
+  expect answer(edit book, "mast １２ 47 3").starts_with("#1 Mast 12 47.0° ±3.0°\n")
+}
+
+test "a number in brackets or after # is a word of its name, and one after a letter isn't" {
+  var book = book_of(["Gate (7)", "Pier #9", "Bay [4]", "Exit A14"])
+  expect respond(edit book, each("gate 7 95", "pier 9 95", "bay 4 95")) is :refuse(why)
+    and why.contains("the accuracy may be missing")
+  expect answer(edit book, "exit 14 95").starts_with("#1 Exit A14 14.0° ±95.0°\n")
+}
+
+test "a correction's bearing is never a command, and one that changes nothing can be undone" {
+  var book = log_of(example_landmarks + named(["Strike Hill"]), ["tower 22.5 2"])
+  (tower, hill) = ("Water Tower 22.5° ±2.0°", "Strike Hill 47.0° ±3.0°")
+  expect answer(edit book, "correct 1 strike 47 3")
+    .starts_with("Corrected #1 {hill}, was {tower}\n")
+  expect respond(edit book, "correct 1 undo") == :refuse("something is missing. {form}")
+  expect answer(edit book, "correct 1 strike 47 3").starts_with("Corrected #1 {hill}, was {hill}\n")
+  expect answer(edit book, "undo").starts_with("Restored #1 {hill}\n")
+  expect answer(edit book, "undo").starts_with("Restored #1 {tower}\n")
 }
