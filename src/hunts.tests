@@ -2,9 +2,10 @@
 import random
 import vectors { vec2 }
 import ./angles { Accuracy }
+import ./ellipses { Fix }
 import ./fixtures { example_landmarks }
+import ./geometry { Point, Ray }
 import ./landmarks { Landmark }
-import ./stansfield { Fix, Point, Ray }
 
 pub fn ray(east: F64, north: F64, degrees: F64, accuracy: F64) -> Ray {
   tenths = (degrees * 10.0).round().to_int() else panic("the bearing is finite")

@@ -2,9 +2,9 @@
 import vectors { vec2 }
 import ./angles { Accuracy, Bearing }
 import ./calls { Call }
+import ./geometry { Ray }
 import ./landmarks { Landmark }
 import ./screening { Outcome }
-import ./stansfield { Ray }
 
 // `landmark` is an index in the logbook's landmarks.
 pub data Entry { landmark: Size, bearing: Bearing, accuracy: Accuracy, is_struck: Bool = false }

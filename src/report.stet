@@ -1,8 +1,9 @@
 // What the log prints.
 import ./angles
+import ./ellipses { Ellipse, Fix }
+import ./geometry { Ray }
 import ./logbook { Logbook }
 import ./screening { Solution }
-import ./stansfield { Ellipse, Fix, Ray }
 
 // A bearing without its number.
 pub fn bearing(book: Logbook, index: Size) -> Text {
@@ -53,8 +54,9 @@ fn reason(fix: Fix, ray: Ray) -> Text {
     (false, false) => "misses "
   })
 
+  is_away = ray.points_away_from(fix.position)
   if not (fix.miss(ray) > screening.max_miss) {
-    if fix.is_behind(ray) {
+    if is_away {
       return "points away from the fix, so ask the team to check it"
     }
 
@@ -63,7 +65,7 @@ fn reason(fix: Fix, ray: Ray) -> Text {
 
   // This rounds up, so that a miss just over the limit isn't shown as equal to it.
   sigmas = ((fix.miss(ray) * 10.0).ceil() / 10.0).to_fixed(1)
-  how = if fix.is_behind(ray) { "points away from the fix, and misses" } else { "misses" }
+  how = if is_away { "points away from the fix, and misses" } else { "misses" }
   "{how} the ellipse by {sigmas}σ (limit {screening.max_miss}σ)"
 }
 

@@ -2,6 +2,7 @@ import random
 import vectors { vec2 }
 import ./fixtures { enter, example_landmarks, example_log, log_of, placed }
 import ./hunts { degrees_to, ellipses_to, example_fox, is_facing_away, place_of }
+import ./stansfield
 
 // These all look at (0, 0) on the bearings 0°, 90°, 225° and 180°.
 const places: List<Text> = ["South,0,-1000", "West,-3000,0", "Mill,1000,1000", "North,0,1000"]

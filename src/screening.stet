@@ -8,7 +8,9 @@
 // Now and then the best group never settles, because a bearing agrees with it while it's out, and
 // spoils its fix once it's in. Such a bearing *wavers*, and stays out.
 import random
-import ./stansfield { Fix, Point, Ray }
+import ./ellipses { Fix }
+import ./geometry { Point, Ray }
+import ./stansfield
 
 pub const max_miss = 3.0
 const max_cost = max_miss * max_miss
@@ -141,7 +143,7 @@ fn members(rays: [Ray], group: [Bool]) -> List<Ray> {
 fn kept_by(fix: Fix, rays: [Ray]) -> Group {
   claim result == rays.map(ray => agrees(fix, ray))
 
-  rays.map(ray => not fix.misses_by_over(ray, max_miss) and not fix.is_behind(ray))
+  rays.map(ray => not fix.misses_by_over(ray, max_miss) and not ray.points_away_from(fix.position))
 }
 
 fn in_both(used: Group, kept: Group) -> Group {

@@ -215,7 +215,7 @@ test "with the fix behind a team or near its landmark, the ellipse holds the fox
     :solved(solution) = solve(rays) else continue
     fix = solution.fix
     is_near = members(rays, solution.used).any(each_ray => {
-      fix.is_behind(each_ray)
+      each_ray.points_away_from(fix.position)
         or (fix.position - each_ray.origin).length() < fix.ellipse().semi_major
     })
 

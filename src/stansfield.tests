@@ -1,8 +1,13 @@
 import random
+import vectors { vec2 }
+import ./angles { Accuracy, Bearing }
+import ./ellipses { Ellipse }
+import ./geometry { common_direction }
 import ./hunts {
   degrees_to, ellipses_to, example_rays, honest_rays, in_line_rays, one_sided_rays, ray,
   repeated_rays,
 }
+import ./matrix { Symmetric }
 
 fn fix_of(rays: [Ray]) -> Fix { locate(rays) else panic("these rays cross") }
 
@@ -285,7 +290,9 @@ test "over three long half-axes ahead of every team, the ellipse is the textbook
   for _ in 0..2000 {
     rays = example_rays(edit rng)
     fix = locate(rays) else continue
-    if rays.any(each_ray => fix.is_behind(each_ray) or each_ray.range(fix.position) < 1.0) {
+    if rays.any(
+      each_ray => each_ray.points_away_from(fix.position) or each_ray.range(fix.position) < 1.0
+    ) {
       continue
     }
 
