@@ -4,6 +4,7 @@ import ./angles { Accuracy, Bearing }
 import ./calls { Call }
 import ./geometry { Ray }
 import ./landmarks { Landmark }
+import ./picking
 import ./screening { Outcome }
 
 // `landmark` is an index in the logbook's landmarks.
@@ -49,14 +50,14 @@ pub StillNeeded is Shown {
 pub fn Logbook.new(take known: List<Landmark>) -> Logbook { Logbook { landmarks: known } }
 
 pub fn Logbook.entry_for(self, call: Call) -> Entry {
-  claim if landmarks.pick(@landmarks, call.fragment) is :one(landmark)
+  claim if picking.pick(@landmarks, call.fragment) is :one(landmark)
       and not call.may_lack_accuracy(@landmarks) {
     succeeds and result == Entry { landmark, bearing: call.bearing, accuracy: call.accuracy }
   } else {
     fails
   }
 
-  match landmarks.pick(@landmarks, call.fragment) {
+  match picking.pick(@landmarks, call.fragment) {
     :one(_) if call.may_lack_accuracy(@landmarks) => fail BearingInName {}
     :one(landmark) => Entry { landmark, bearing: call.bearing, accuracy: call.accuracy }
     :several(rivals) => fail NotPicked {

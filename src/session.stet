@@ -5,8 +5,8 @@ import ./calls { Call, Mistake }
 import ./commands { Command, Numbered }
 import ./hunt_file { Journal }
 import ./landmark_file { LandmarkSource }
-import ./landmarks
 import ./logbook { BearingInName, Change, Entry, Logbook, NotPicked }
+import ./picking
 import ./records
 import ./report
 
@@ -42,7 +42,7 @@ pub fn resumed(book: Logbook) -> Text? {
 
 // What Tab may put in place of the text before the cursor: a name, and a space for the bearing.
 pub fn completions(book: Logbook, typed: Str) -> List<Text> {
-  landmarks.completions(book.landmarks, typed).map(index => "{book.landmarks[index].name} ")
+  picking.completions(book.landmarks, typed).map(index => "{book.landmarks[index].name} ")
 }
 
 // What was typed may have come through a pipe, so it mustn't be able to control the terminal.
@@ -69,12 +69,12 @@ fn explain_pick(problem: NotPicked) -> Text {
 }
 
 fn explain_bearing_in_name(book: Logbook, call: Call) -> Text {
-  name = landmarks.name_with_word(book.landmarks, call.fragment, call.typed_bearing)
+  name = calls.name_with_word(book.landmarks, call.fragment, call.typed_bearing)
     else panic("a name has the bearing in it")
 
   // A name may have a number such as 14.5, and then the bearing needs another digit.
   var retyped = Text(angles.show(call.bearing).trim_suffix("°"))
-  while landmarks.name_with_word(book.landmarks, call.fragment, retyped) is not none {
+  while calls.name_with_word(book.landmarks, call.fragment, retyped) is not none {
     retyped.add("0")
   }
 
@@ -86,7 +86,7 @@ fn explain_bearing_in_name(book: Logbook, call: Call) -> Text {
 // be the rest of any name that fits.
 spec fn entry_in(book: Logbook, text: Str) -> Entry? {
   if calls.parse(text) returns call
-      and landmarks.pick(book.landmarks, call.fragment) is :one(landmark)
+      and picking.pick(book.landmarks, call.fragment) is :one(landmark)
       and not call.may_lack_accuracy(book.landmarks) {
     Entry { landmark, bearing: call.bearing, accuracy: call.accuracy }
   } else {
