@@ -2,6 +2,7 @@
 import ./calls
 import ./landmarks { Landmark }
 import ./logbook { Logbook }
+import ./session
 
 // This is example/landmarks.csv.
 pub const example = """
@@ -39,3 +40,12 @@ pub fn example_log(lines: [Text]) -> Logbook { log_of(example_landmarks, lines) 
 
 // An empty log, whose landmarks have these names.
 pub fn book_of(names: [Text]) -> Logbook { Logbook(named(names)) }
+
+// What the line is answered with. It mustn't be refused.
+pub fn answer(edit book: Logbook, line: Str) -> Text {
+  match session.respond(edit book, line) {
+    :show(text) => text
+    :refuse(why) => panic("{line} was refused: {why}")
+    :nothing => panic("the line is blank")
+  }
+}

@@ -2,6 +2,7 @@
 import vectors { vec2 }
 import ./angles { Accuracy, Bearing }
 import ./calls { Call }
+import ./forgotten_accuracy { bearing_in_name, may_lack_accuracy }
 import ./geometry { Ray }
 import ./landmarks { Landmark }
 import ./picking
@@ -34,9 +35,6 @@ pub type Logbook {
 // `rivals` has the names that fit the fragment, best first. There are none, or several.
 pub data NotPicked { fragment: Text, rivals: List<Text> }
 
-// The call's bearing may be part of a name that fits it.
-pub data BearingInName {}
-
 // A new list lacks these names, which the log has or undo could bring back.
 pub data StillNeeded { names: List<Text> }
 
@@ -51,14 +49,14 @@ pub fn Logbook.new(take known: List<Landmark>) -> Logbook { Logbook { landmarks:
 
 pub fn Logbook.entry_for(self, call: Call) -> Entry {
   claim if picking.pick(@landmarks, call.fragment) is :one(landmark)
-      and not call.may_lack_accuracy(@landmarks) {
+      and not may_lack_accuracy(call, @landmarks) {
     succeeds and result == Entry { landmark, bearing: call.bearing, accuracy: call.accuracy }
   } else {
     fails
   }
 
   match picking.pick(@landmarks, call.fragment) {
-    :one(_) if call.may_lack_accuracy(@landmarks) => fail BearingInName {}
+    :one(_) if bearing_in_name(call, @landmarks) is some(doubt) => fail doubt
     :one(landmark) => Entry { landmark, bearing: call.bearing, accuracy: call.accuracy }
     :several(rivals) => fail NotPicked {
       fragment: call.fragment,

@@ -1,11 +1,11 @@
 // What each line that the operator enters does.
 import printf
-import ./angles
-import ./calls { Call, Mistake }
+import ./calls { Mistake }
 import ./commands { Command, Numbered }
+import ./forgotten_accuracy { BearingInName, may_lack_accuracy }
 import ./hunt_file { Journal }
 import ./landmark_file { LandmarkSource }
-import ./logbook { BearingInName, Change, Entry, Logbook, NotPicked }
+import ./logbook { Change, Entry, Logbook, NotPicked }
 import ./picking
 import ./records
 import ./report
@@ -68,26 +68,12 @@ fn explain_pick(problem: NotPicked) -> Text {
   "{quote(problem.fragment)} could be {shown.join(" or ")}{more}"
 }
 
-fn explain_bearing_in_name(book: Logbook, call: Call) -> Text {
-  name = calls.name_with_word(book.landmarks, call.fragment, call.typed_bearing)
-    else panic("a name has the bearing in it")
-
-  // A name may have a number such as 14.5, and then the bearing needs another digit.
-  var retyped = Text(angles.show(call.bearing).trim_suffix("°"))
-  while calls.name_with_word(book.landmarks, call.fragment, retyped) is not none {
-    retyped.add("0")
-  }
-
-  doubt = "{call.typed_bearing} is part of the name {quote(name)}, so the accuracy may be missing"
-  "{doubt}. If the bearing is {call.typed_bearing}, type it as {retyped}"
-}
-
 // The bearing that the text gives, if it can be read and picks a landmark, and the bearing couldn't
 // be the rest of any name that fits.
 spec fn entry_in(book: Logbook, text: Str) -> Entry? {
   if calls.parse(text) returns call
       and picking.pick(book.landmarks, call.fragment) is :one(landmark)
-      and not call.may_lack_accuracy(book.landmarks) {
+      and not may_lack_accuracy(call, book.landmarks) {
     Entry { landmark, bearing: call.bearing, accuracy: call.accuracy }
   } else {
     none
@@ -102,7 +88,7 @@ fn read_entry(book: Logbook, text: Str) -> Entry {
     fail Refusal {
       why: match e {
         NotPicked(problem) => explain_pick(problem)
-        BearingInName(_) => explain_bearing_in_name(book, call)
+        BearingInName(doubt) => "{doubt}"
       },
     }
   }
