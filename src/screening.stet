@@ -35,13 +35,6 @@ pub fn solve(rays: [Ray]) -> Outcome {
   claim if result is :solved(solution) { follows_the_rules(solution, rays) }
   claim if has_plain_fix(rays) { result is :solved(_) }
 
-  // No fix uses a bearing that points away from it.
-  claim if result is :solved(solution) {
-    every index, ray in rays {
-      if solution.used[index] { not points_away(solution.fix, ray) }
-    }
-  }
-
   // A short log is refused only if no choice of its bearings follows the rules.
   claim if rays.size <= 8 and result is not :solved(_) {
     every solution: Solution { not follows_the_rules(solution, rays) }
@@ -59,7 +52,7 @@ pub fn solve(rays: [Ray]) -> Outcome {
   if rays.size < 2 { return :too_few }
 
   proof plain_fix_follows_the_rules(rays)
-  found = if rays.size <= max_short_log { every_solution(rays) } else { candidates(rays) }
+  found = if rays.size <= max_short_log { every_solution(rays) } else { search(rays) }
   chosen = choose(rays, found) else return :no_crossing
   prove every rival: Solution {
     if rays.size <= 8 and follows_the_rules(rival, rays) and rival.used != chosen.used {

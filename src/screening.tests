@@ -12,7 +12,7 @@ fn solution_of(rays: [Ray]) -> Solution {
 
 // What the search that's kept for longer logs makes of the rays.
 fn searched(rays: [Ray]) -> Solution {
-  choose(rays, candidates(rays)) else panic("the search finds a fix")
+  choose(rays, search(rays)) else panic("the search finds a fix")
 }
 
 // These three cross at (0, 0).
@@ -143,7 +143,7 @@ test "with the teams to one side of the fox, the search seldom passes over a muc
   for _ in 0..4000 {
     rays = with_wild(edit rng, one_sided_rays(edit rng, 7), 2)
     least = least_cost(rays) else continue
-    if not candidates(rays).any(solution => solution.cost(rays) <= least + 2.0) { missed += 1 }
+    if not search(rays).any(solution => solution.cost(rays) <= least + 2.0) { missed += 1 }
   }
 
   expect missed <= 4  // It's a search, so it can't be sure of the best group.

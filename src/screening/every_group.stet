@@ -45,9 +45,9 @@ fn solution_with(rays: [Ray], used: Group) -> Solution? {
   }
 
   fix = try stansfield.locate(members(rays, used))
-  kept = kept_by(fix, rays)
-  if kept == used { return Solution { fix, used } }
-  if not can_overrule(used) or not keeps_all(kept, used) { return none }
-  if first_wronged(rays, used, kept) is not none { return none }
+  agreeing = agreeing_with(fix, rays)
+  if agreeing == used { return Solution { fix, used } }
+  if not can_overrule(used) or not all_agree(agreeing, used) { return none }
+  if first_wronged(rays, used, agreeing) is not none { return none }
   Solution { fix, used, has_waverers: true }
 }

@@ -19,20 +19,20 @@ fn members(rays: [Ray], group: [Bool]) -> List<Ray> {
   chosen
 }
 
-fn kept_by(fix: Fix, rays: [Ray]) -> Group {
+fn agreeing_with(fix: Fix, rays: [Ray]) -> Group {
   claim result == rays.map(ray => agrees(fix, ray))
 
   rays.map(ray => not fix.misses_by_over(ray, max_miss) and not ray.points_away_from(fix.position))
 }
 
-fn keeps_all(kept: Group, used: Group) -> Bool {
-  require kept.size == used.size
+fn all_agree(agreeing: Group, used: Group) -> Bool {
+  require agreeing.size == used.size
   claim result == every index in 0..used.size {
-    if used[index] { kept[index] }
+    if used[index] { agreeing[index] }
   }
 
   for index, is_used in used {
-    if is_used and not kept[index] { return false }
+    if is_used and not agreeing[index] { return false }
   }
 
   true
@@ -47,22 +47,25 @@ fn would_spoil(rays: [Ray], used: Group, index: Size) -> Bool {
   var group = copy used
   group[index] = true
   fix = stansfield.locate(members(rays, group)) else return true
-  not keeps_all(kept_by(fix, rays), group)
+  not all_agree(agreeing_with(fix, rays), group)
 }
 
 // The first bearing that's out of the group for no reason: it agrees, and it doesn't waver.
-fn first_wronged(rays: [Ray], used: Group, kept: Group) -> Size? {
-  require used.size == rays.size, kept.size == rays.size
+fn first_wronged(rays: [Ray], used: Group, agreeing: Group) -> Size? {
+  require used.size == rays.size, agreeing.size == rays.size
   claim if result is some(index) {
-    index < rays.size and kept[index] and not used[index] and not spoils_once_in(rays, used, index)
+    index < rays.size
+      and agreeing[index]
+      and not used[index]
+      and not spoils_once_in(rays, used, index)
   } else {
     every index in 0..rays.size {
-      if kept[index] and not used[index] { spoils_once_in(rays, used, index) }
+      if agreeing[index] and not used[index] { spoils_once_in(rays, used, index) }
     }
   }
 
   for index in 0..rays.size {
-    if kept[index] and not used[index] and not would_spoil(rays, used, index) { return index }
+    if agreeing[index] and not used[index] and not would_spoil(rays, used, index) { return index }
   }
 
   none

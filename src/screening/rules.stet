@@ -48,7 +48,7 @@ pub spec fn follows_the_rules(solution: Solution, rays: [Ray]) -> Bool {
     and used_rays(rays, solution.used).size >= 2
 }
 
-// The group gives a fix, whose ellipse keeps all of the group and none of the rest.
+// The group gives a fix, and all of the group agree with it, and none of the rest.
 pub spec fn is_settled(rays: [Ray], used: [Bool]) -> Bool {
   stansfield.locate(used_rays(rays, used)) is some(fix)
     and used == rays.map(ray => agrees(fix, ray))

@@ -8,9 +8,9 @@ part of screening
 // Every pair of bearings is tried as a start while there are at most this many pairs.
 const max_pairs = 500
 
-// So are the bearings that agree on a place, for up to this many crossings and landmarks.
-const max_crossings = 120
-const max_landmarks = 32
+// So are the bearings that pass close to a place, for up to this many crossings and landmarks.
+const max_sampled_crossings = 120
+const max_sampled_landmarks = 32
 
 // Then the likeliest few leads are followed, unless they're too far behind for one more bearing to
 // make them a close call.
@@ -21,7 +21,7 @@ const max_lead_gap = max_cost + close_call
 // these may give a solution without them, at about this cost.
 data Lead { group: Group, cost: F64 }
 
-fn candidates(rays: [Ray]) -> List<Solution> {
+fn search(rays: [Ray]) -> List<Solution> {
   claim every solution in result { follows_the_rules(solution, rays) }
   claim if has_plain_fix(rays) { not result.is_empty() }
 
@@ -46,10 +46,10 @@ fn candidates(rays: [Ray]) -> List<Solution> {
   prove if has_plain_fix(rays) { not found.is_empty() }
 
   // A long ellipse lets in wild bearings, which drag the fix away. So start from the bearings that
-  // agree on a single place too.
+  // pass close to a single place too.
   for place in likely_places(rays, pairs) {
-    agreeing = rays.map(ray => ray.origin == place or ray.misfit(place) <= max_cost)
-    if settle(rays, agreeing, edit tried, edit leads) is some(solution) { found.push(solution) }
+    near = rays.map(ray => ray.origin == place or ray.misfit(place) <= max_cost)
+    if settle(rays, near, edit tried, edit leads) is some(solution) { found.push(solution) }
   }
 
   // Letting in all that agree at once passes by any group that has a waverer.
@@ -91,14 +91,14 @@ fn sample<T: Copy>(items: [T], most: Size) -> List<T> {
 
 // Where the pairs cross, and the landmarks, since no pair need cross near a fix that's at one.
 fn likely_places(rays: [Ray], pairs: [(Size, Size)]) -> List<Point> {
-  crossings = sample(pairs, max_crossings)
+  crossings = sample(pairs, max_sampled_crossings)
     .filter_map(((first, second)) => { stansfield.locate([rays[first], rays[second]])?.position })
 
-  crossings + sample(rays, max_landmarks).map(ray => ray.origin)
+  crossings + sample(rays, max_sampled_landmarks).map(ray => ray.origin)
 }
 
-fn in_both(used: Group, kept: Group) -> Group {
-  List.filled_by(used.size, index => used[index] and kept[index])
+fn in_both(used: Group, agreeing: Group) -> Group {
+  List.filled_by(used.size, index => used[index] and agreeing[index])
 }
 
 spec fn none_settled(rays: [Ray], groups: Set<Group>) -> Bool {
@@ -126,14 +126,14 @@ fn settle(
     invariant if none_settled(rays, old tried) { none_settled(rays, tried) }
 
     fix = try stansfield.locate(members(rays, used))
-    kept = kept_by(fix, rays)
-    if kept == used { return Solution { fix, used } }
-    staying = in_both(used, kept)
-    if staying != kept {
+    agreeing = agreeing_with(fix, rays)
+    if agreeing == used { return Solution { fix, used } }
+    staying = in_both(used, agreeing)
+    if staying != agreeing {
       leads.push(Lead { cost: cost(rays, staying, fix), group: staying })
     }
 
-    used = kept
+    used = agreeing
   }
 
   none
@@ -146,14 +146,14 @@ fn shed_waverers(rays: [Ray], take start: Group, edit seen: Set<Group>) -> Solut
   var used = start
   while seen.add(used) {
     fix = try stansfield.locate(members(rays, used))
-    kept = kept_by(fix, rays)
-    staying = in_both(used, kept)
+    agreeing = agreeing_with(fix, rays)
+    staying = in_both(used, agreeing)
     if staying != used {
       used = staying
-    } else if first_wronged(rays, used, kept) is some(index) {
+    } else if first_wronged(rays, used, agreeing) is some(index) {
       used[index] = true
-    } else if kept == used or can_overrule(used) {
-      return Solution { fix, used, has_waverers: kept != used }
+    } else if agreeing == used or can_overrule(used) {
+      return Solution { fix, used, has_waverers: agreeing != used }
     } else {
       return none
     }
