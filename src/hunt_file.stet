@@ -5,6 +5,8 @@ import unix { Stderr }
 import ./landmarks { Landmark }
 import ./logbook { Logbook }
 import ./records { InvalidHunt, Record }
+import ./replay
+import ./torn_ends
 
 // Where each change goes before it's made. After `failed` it isn't in the file, and after
 // `in_doubt` it may be.
@@ -36,13 +38,13 @@ fn tell(path: Path, notice: Str) {
 // have left a line that isn't on disk yet, so this syncs even if nothing is wrong.
 fn mend(edit log: io.Appender, intact: [u8], torn: [u8]) {
   if not torn.is_empty() { log.cut_to(intact.size) }
-  log.add(records.missing_end(intact))
+  log.add(torn_ends.missing_end(intact))
   log.sync()
 }
 
 pub fn open(path: Path, known: [Landmark]) -> (Logbook, HuntFile) {
   // Nothing is written until the whole file has been accepted.
-  claim before mend(_, intact, _) { records.read(known, intact) returned _ }
+  claim before mend(_, intact, _) { replay.restore(known, intact) returned _ }
   claim never uses files except [files.read, io.open_appender, mend, io.remove]
 
   // Nothing is cut from the file until the operator has been told of just those bytes.
@@ -50,7 +52,7 @@ pub fn open(path: Path, known: [Landmark]) -> (Logbook, HuntFile) {
   claim before io.Appender.cut_to(_, size) {
     any io.File.read_all(_, _) returned found {
       any tell(_, notice) returned _ {
-        size <= found.size and notice == records.torn_notice(found[..size], found[size..])
+        size <= found.size and notice == torn_ends.torn_notice(found[..size], found[size..])
       }
     }
   }
@@ -61,16 +63,16 @@ pub fn open(path: Path, known: [Landmark]) -> (Logbook, HuntFile) {
   }
 
   contents = log.file.read_all()
-  intact = contents[..records.intact_size(contents)]
+  intact = contents[..torn_ends.intact_size(contents)]
   torn = contents[intact.size..]
-  book = records.read(known, intact)
-  if not torn.is_empty() { tell(path, records.torn_notice(intact, torn)) }
+  book = replay.restore(known, intact)
+  if not torn.is_empty() { tell(path, torn_ends.torn_notice(intact, torn)) }
   mend(edit log, intact, torn) catch e {
     if was_missing and contents.is_empty() { io.remove(path) }
     fail e
   }
 
-  (book, HuntFile { path, log, contents: concat([intact, records.missing_end(intact)]) })
+  (book, HuntFile { path, log, contents: concat([intact, torn_ends.missing_end(intact)]) })
 }
 
 // The Appender doesn't notice an edit that keeps the size, and notices the rest only once it has

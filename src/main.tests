@@ -7,6 +7,7 @@ import server/scenarios {
 }
 import unix { FakeStderr, Stderr }
 import ./fixtures { example }
+import ./torn_ends
 
 const places = """
   name,east,north
@@ -364,8 +365,8 @@ fn resumed_after(lines: [Str]) -> Text {
 // Standard error has to have the notice if the file's end is torn, and nothing else.
 fn resume_after_faults() -> Text {
   found = read_file_bytes("hunt.log") else []
-  size = records.intact_size(found)
-  notice = "foxlog: hunt.log: {records.torn_notice(found[..size], found[size..])}\n"
+  size = torn_ends.intact_size(found)
+  notice = "foxlog: hunt.log: {torn_ends.torn_notice(found[..size], found[size..])}\n"
   result = run_command(kept)
   expect result.exit_code == 0 and result.stderr == if size < found.size { notice } else { "" }
   result.stdout
