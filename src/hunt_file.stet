@@ -1,9 +1,9 @@
 // Keeps a hunt on disk.
 import io
-import printf
 import unix { Stderr }
 import ./landmarks { Landmark }
 import ./logbook { Logbook }
+import ./messages { warn_or_fail }
 import ./records { InvalidHunt, Record }
 import ./replay
 import ./torn_ends
@@ -26,20 +26,13 @@ default Journal = Nowhere {}
 // The file is locked until this is dropped. `contents` is what this run last left in it.
 pub type HuntFile { path: Path, log: io.Appender, contents: List<u8> }
 
-// Says something on standard error, and fails if it can't.
-fn tell(path: Path, notice: Str) {
-  line = printf.replace_control_chars("foxlog: {path}: {notice}")
-  if Stderr.write("{line}\n") is :failed(reason) {
-    fail io.Error { path: "standard error", reason }
-  }
-}
-
-// Cuts off what a crash left, and readies the file for the next line. A run that was killed may
-// have left a line that isn't on disk yet, so this syncs even if nothing is wrong.
-fn mend(edit log: io.Appender, intact: [u8], torn: [u8]) {
+// Cuts off what a crash left, readies the file for the next line, and returns what it then holds.
+fn mend(edit log: io.Appender, intact: [u8], torn: [u8]) -> List<u8> {
   if not torn.is_empty() { log.cut_to(intact.size) }
-  log.add(torn_ends.missing_end(intact))
-  log.sync()
+  end = torn_ends.missing_end(intact)
+  log.add(end)
+  log.sync()  // Even if nothing was wrong, a killed run may have left a line that isn't on disk.
+  concat([intact, end])
 }
 
 pub fn open(path: Path, known: [Landmark]) -> (Logbook, HuntFile) {
@@ -51,7 +44,7 @@ pub fn open(path: Path, known: [Landmark]) -> (Logbook, HuntFile) {
   claim before io.Appender.cut_to(_, _) { Stderr.write returned :done }
   claim before io.Appender.cut_to(_, size) {
     any io.File.read_all(_, _) returned found {
-      any tell(_, notice) returned _ {
+      any warn_or_fail(_, notice) returned _ {
         size <= found.size and notice == torn_ends.torn_notice(found[..size], found[size..])
       }
     }
@@ -66,13 +59,13 @@ pub fn open(path: Path, known: [Landmark]) -> (Logbook, HuntFile) {
   intact = contents[..torn_ends.intact_size(contents)]
   torn = contents[intact.size..]
   book = replay.restore(known, intact)
-  if not torn.is_empty() { tell(path, torn_ends.torn_notice(intact, torn)) }
-  mend(edit log, intact, torn) catch e {
+  if not torn.is_empty() { warn_or_fail(path, torn_ends.torn_notice(intact, torn)) }
+  mended = mend(edit log, intact, torn) catch e {
     if was_missing and contents.is_empty() { io.remove(path) }
     fail e
   }
 
-  (book, HuntFile { path, log, contents: concat([intact, torn_ends.missing_end(intact)]) })
+  (book, HuntFile { path, log, contents: mended })
 }
 
 // The Appender doesn't notice an edit that keeps the size, and notices the rest only once it has
@@ -88,6 +81,15 @@ fn HuntFile.is_as_left(self) -> Bool {
   held = @log.file.stat()
   named = io.stat(@path) else return false
   named.is_same_file(held) and held.size == @contents.size and @log.file.read_all() == @contents
+}
+
+// Once a sync has failed, the Appender refuses every `add` until it has been cut. The last save may
+// have left it so, since `drop_unsaved` ends with a sync too, and then no change could be saved
+// again when the disk recovers. A cut to the size that the file already has removes nothing.
+fn HuntFile.clear_failed_sync(edit self) {
+  claim @contents == old @contents
+
+  @log.cut_to(@contents.size)
 }
 
 // Returns whether the file is now seen to end with its last saved line.
@@ -138,7 +140,7 @@ pub HuntFile is Journal {
 
     {
       if not @is_as_left() { fail @log.file.error(:changed) }
-      @log.cut_to(@contents.size)  // This clears an earlier failure.
+      @clear_failed_sync()
     } catch e {
       return :failed("{e}")
     }

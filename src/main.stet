@@ -5,7 +5,6 @@
 import cli
 import io
 import screen_io { ScreenIo }
-import system
 import terminal
 import extra/prompt
 import extra/term_ui { Completions }
@@ -13,6 +12,7 @@ import ./hunt_file { Journal }
 import ./landmark_file { LandmarkFile, LandmarkSource }
 import ./landmarks
 import ./logbook { Logbook }
+import ./messages { complain }
 import ./records { InvalidHunt }
 import ./session
 
@@ -23,10 +23,6 @@ data Options {
 }
 
 Options is cli.Cli { landmarks as "LANDMARKS", log as "--log FILE" }
-
-fn complain(exit_code: u8, message: Str) -> u8 {
-  io.report(exit_code, "foxlog: {system.unquoted_line(message)}")
-}
 
 fn print_resumed(book: Logbook) {
   if session.resumed(book) is some(text) { Console.print(text) }
