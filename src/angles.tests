@@ -1,3 +1,9 @@
+// The tenth of a degree that's nearest to `amount / per_degree` degrees, on the compass.
+fn nearest_bearing(sign: Str, amount: Int, per_degree: Int) -> Int {
+  tenths = (20 * amount + per_degree) / (2 * per_degree)
+  (if sign == "-" { -tenths } else { tenths }).floor_mod(3600)
+}
+
 test "degrees round to the nearest tenth" {
   expect parse_bearing("47") == 470
   expect parse_bearing("047°") == 470
@@ -32,12 +38,6 @@ test "every bearing reads back from how it's shown, and from its minutes" {
     expect parse_bearing(show(tenths)) == tenths
     expect parse_bearing("{tenths / 10}°{tenths % 10 * 6}'") == tenths
   }
-}
-
-// The tenth of a degree that's nearest to `amount / per_degree` degrees, on the compass.
-fn nearest_bearing(sign: Str, amount: Int, per_degree: Int) -> Int {
-  tenths = (20 * amount + per_degree) / (2 * per_degree)
-  (if sign == "-" { -tenths } else { tenths }).floor_mod(3600)
 }
 
 test "every thousandth of a degree and every tenth of a minute goes to the nearest tenth" {

@@ -16,7 +16,7 @@ test "a command is its word alone, or its word and a whole number" {
   }
 }
 
-test "any other line is a bearing" {
+test "a line that only looks like a command is a bearing" {
   rest = each("hill 47 3", "47.5 3", "-10 3", "47° 3", "# 2", "##2 3")
   expect parse("{each("strike", "correct")} {rest}") is :bearing
   expect parse(each("strikes 47 3", "list 47 3", "undo 47 3", "hill strike 47 3")) is :bearing

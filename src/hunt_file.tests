@@ -22,7 +22,7 @@ fn link_to(target: Path) {
   file_details.make_symlink(target, "hunt.log")
 }
 
-test "whatever else is done to it, a change is saved just if the file is as this run left it" (
+test "whatever is done to the file, a change is saved just if it's as this run left it" (
   steps: Steps,
 ) {
   real = io.open_to_write("real.log")

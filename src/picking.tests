@@ -3,39 +3,6 @@ import random
 import ./fixtures { named }
 import ./landmarks { parse }
 
-test "part of a name picks it, whatever its case, accents or word order" {
-  landmarks = named(["Water Tower", "Café Royal", "Car Park"])
-  expect pick(landmarks, each("tower", "TOW", "wtr", "tower  water")) == :one(0)
-  expect pick(landmarks, each("cafe", "CAFÉ")) == :one(1)
-  expect pick(landmarks, each("mill", "", "\u{301}")) == :no_match
-}
-
-test "unbroken words beat scattered letters, and a whole name beats both" {
-  landmarks = named(["The Old Sewer", "Water Tower", "Car Park 12", "Car Park 1"])
-  expect pick(landmarks, "tower") == :one(1)
-  expect pick(landmarks, "car park 1") == :one(3)
-}
-
-test "it doesn't guess between names that both fit" {
-  landmarks = named(["North Car Park", "Car Park South", "Mill"])
-  expect pick(landmarks, each("car", "park", "cpk")) is :several(rivals)
-    and rivals.sorted() == [0, 1]
-}
-
-test "a whole name needs its accents only to tell it from another whole name" {
-  landmarks = named(["Café Royal", "Café", "Résumé", "Resumé", "Pâté", "Pate"])
-  expect pick(landmarks, each("cafe", "café", "cafè")) == :one(1)
-  expect pick(landmarks, "resumé") == :one(3)
-  expect pick(landmarks, "resume") is :several(rivals) and rivals.sorted() == [2, 3]
-  expect pick(landmarks, "pâté") == :one(4)
-  expect pick(landmarks, "pate") == :one(5)
-}
-
-test "the rivals come best first" {
-  landmarks = named(["Ballpark Gate", "North Car Park", "Car Park", "Mill"])
-  expect pick(landmarks, "park") == :several([2, 1, 0])
-}
-
 // With so few letters, names often overlap.
 table Letter | typed: Str | lower: Str | plain: Str {
   a          | "a"        | "a"        | "a"
@@ -89,7 +56,40 @@ fn best_fits(names: [Words], typed: Words) -> List<Size> {
   []
 }
 
-test "it picks as a plain reading of the rule does, in a short list or a long one" {
+test "part of a name picks it, whatever its case, accents or word order" {
+  landmarks = named(["Water Tower", "Café Royal", "Car Park"])
+  expect pick(landmarks, each("tower", "TOW", "wtr", "tower  water")) == :one(0)
+  expect pick(landmarks, each("cafe", "CAFÉ")) == :one(1)
+  expect pick(landmarks, each("mill", "", "\u{301}")) == :no_match
+}
+
+test "unbroken words beat scattered letters, and a whole name beats both" {
+  landmarks = named(["The Old Sewer", "Water Tower", "Car Park 12", "Car Park 1"])
+  expect pick(landmarks, "tower") == :one(1)
+  expect pick(landmarks, "car park 1") == :one(3)
+}
+
+test "two names that both fit are listed, and neither is picked" {
+  landmarks = named(["North Car Park", "Car Park South", "Mill"])
+  expect pick(landmarks, each("car", "park", "cpk")) is :several(rivals)
+    and rivals.sorted() == [0, 1]
+}
+
+test "a whole name needs its accents only to tell it from another whole name" {
+  landmarks = named(["Café Royal", "Café", "Résumé", "Resumé", "Pâté", "Pate"])
+  expect pick(landmarks, each("cafe", "café", "cafè")) == :one(1)
+  expect pick(landmarks, "resumé") == :one(3)
+  expect pick(landmarks, "resume") is :several(rivals) and rivals.sorted() == [2, 3]
+  expect pick(landmarks, "pâté") == :one(4)
+  expect pick(landmarks, "pate") == :one(5)
+}
+
+test "the rivals come best first" {
+  landmarks = named(["Ballpark Gate", "North Car Park", "Car Park", "Mill"])
+  expect pick(landmarks, "park") == :several([2, 1, 0])
+}
+
+test "a name is picked as a plain reading of the rule has it, in a short list or a long one" {
   (count, lists) = each((2, 2000), (6, 2000), (300, 100))
   var rng = random.new(1)
   for _ in 0..lists {

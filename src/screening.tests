@@ -5,6 +5,14 @@ import ./hunts {
   repeated_rays,
 }
 
+// There are few places, so that landmarks often coincide or line up.
+type Step = Int where -2 <= it <= 2
+
+// These three cross at (0, 0).
+fn from_south() -> Ray { ray(0.0, -1000.0, 0.0, 2.0) }
+fn from_west() -> Ray { ray(-1000.0, 0.0, 90.0, 2.0) }
+fn from_north_east() -> Ray { ray(1000.0, 1000.0, 225.0, 2.0) }
+
 fn solution_of(rays: [Ray]) -> Solution {
   :solved(solution) = solve(rays) else panic("these rays have a fix")
   solution
@@ -15,10 +23,52 @@ fn searched(rays: [Ray]) -> Solution {
   choose(rays, search(rays)) else panic("the search finds a fix")
 }
 
-// These three cross at (0, 0).
-fn from_south() -> Ray { ray(0.0, -1000.0, 0.0, 2.0) }
-fn from_west() -> Ray { ray(-1000.0, 0.0, 90.0, 2.0) }
-fn from_north_east() -> Ray { ray(1000.0, 1000.0, 225.0, 2.0) }
+// Turns the first `count` bearings 30° to 330° away from the fox, and mixes them with the rest.
+fn with_wild(edit rng: random.Rng, take rays: List<Ray>, count: Size) -> List<Ray> {
+  rng.shuffle(edit rays)
+  for edit wild in rays[..count] {
+    degrees = degrees_to(wild.origin, vec2(0.0, 0.0)) + 30.0 + 300.0 * rng.float()
+    wild = ray(wild.origin.x, wild.origin.y, degrees, wild.sigma.to_degrees())
+  }
+
+  rng.shuffle(edit rays)
+  rays
+}
+
+// The bearing agrees with the fix. This is the model's own version of `agrees`.
+fn model_agrees(line: Ray, fix: Fix) -> Bool {
+  fix.miss(line) <= 3.0 and not is_facing_away(line, fix)
+}
+
+// The fix from the group, if there is one, and all of the group agree with it.
+fn sound_fix(group: [Ray]) -> Fix? {
+  fix = try stansfield.locate(group)
+  if group.all(line => model_agrees(line, fix)) { fix } else { none }
+}
+
+// The least cost of any group that the rules in NOTES.md allow, from trying every group.
+fn least_cost(rays: [Ray]) -> F64? {
+  var costs = List<F64>()
+  indexes = List.filled_by(rays.size, index => index)
+  for bits in 0..1 << rays.size {
+    group = indexes.filter(index => (bits >> index) % 2 == 1)
+    used = group.map(index => rays[index])
+    fix = sound_fix(used) else continue
+    is_allowed = indexes.all(other => {
+      if group.has(other) or not model_agrees(rays[other], fix) { return true }
+      group.size >= 3 and sound_fix((group + [other]).sorted().map(index => rays[index])) is none
+    })
+
+    if is_allowed {
+      misfit = used.sum(each_ray => min(each_ray.misfit(fix.position), 9.0))
+      costs.push(misfit + 9.0 * F64(rays.size - used.size))
+    }
+  }
+
+  costs.min()
+}
+
+// Hand-worked logs.
 
 test "there's no fix from fewer than two bearings, or from two that don't cross" {
   expect solve([]) is :too_few
@@ -75,50 +125,7 @@ test "a fix at a landmark is found though no pair of bearings leads there" {
   expect (solution.fix.position - vec2(-1004.0, -740.0)).length() < 0.01
 }
 
-// Turns the first `count` bearings 30° to 330° away from the fox, and mixes them with the rest.
-fn with_wild(edit rng: random.Rng, take rays: List<Ray>, count: Size) -> List<Ray> {
-  rng.shuffle(edit rays)
-  for edit wild in rays[..count] {
-    degrees = degrees_to(wild.origin, vec2(0.0, 0.0)) + 30.0 + 300.0 * rng.float()
-    wild = ray(wild.origin.x, wild.origin.y, degrees, wild.sigma.to_degrees())
-  }
-
-  rng.shuffle(edit rays)
-  rays
-}
-
-// The bearing agrees with the fix. This is the model's own version of `agrees`.
-fn model_agrees(line: Ray, fix: Fix) -> Bool {
-  fix.miss(line) <= 3.0 and not is_facing_away(line, fix)
-}
-
-// The fix from the group, if there is one, and all of the group agree with it.
-fn sound_fix(group: [Ray]) -> Fix? {
-  fix = try stansfield.locate(group)
-  if group.all(line => model_agrees(line, fix)) { fix } else { none }
-}
-
-// The least cost of any group that the rules in NOTES.md allow, from trying every group.
-fn least_cost(rays: [Ray]) -> F64? {
-  var costs = List<F64>()
-  indexes = List.filled_by(rays.size, index => index)
-  for bits in 0..1 << rays.size {
-    group = indexes.filter(index => (bits >> index) % 2 == 1)
-    used = group.map(index => rays[index])
-    fix = sound_fix(used) else continue
-    is_allowed = indexes.all(other => {
-      if group.has(other) or not model_agrees(rays[other], fix) { return true }
-      group.size >= 3 and sound_fix((group + [other]).sorted().map(index => rays[index])) is none
-    })
-
-    if is_allowed {
-      misfit = used.sum(each_ray => min(each_ray.misfit(fix.position), 9.0))
-      costs.push(misfit + 9.0 * F64(rays.size - used.size))
-    }
-  }
-
-  costs.min()
-}
+// Drawn logs, compared with the model that tries every group.
 
 test "in small hunts the search does as well as trying every group" {
   var rng = random.new(1)
@@ -160,6 +167,8 @@ test "with wild bearings among the teams, a log is refused only if the rules all
 
   expect refused >= 300
 }
+
+// Drawn logs, and what must not happen in them.
 
 test "with some bearings reversed, no fix uses one that's over 90° off, in a short log or a long" {
   count = each(3, 5, 12)
@@ -255,9 +264,6 @@ test "teams that keep calling in, some from near the fox, get a fix from most of
     expect solution.used.count(is_used => is_used) >= 25
   }
 }
-
-// There are few places, so that landmarks often coincide or line up.
-type Step = Int where -2 <= it <= 2
 
 test "any bearings give a real ellipse or a refusal" (
   calls: List<(Step, Step, angles.Bearing, angles.Accuracy)>,
