@@ -3,6 +3,7 @@ import random
 import ./fixtures { answer, book_of, example_landmarks, named }
 import ./landmarks { Landmark }
 import ./logbook { Logbook }
+import ./picking { values_in }
 import ./session { completions, respond }
 
 const checkpoints: List<Text> = List.filled_by(12, index => "Checkpoint {index + 1}")
@@ -13,11 +14,6 @@ const with_numbers: List<Landmark> =
 // With so few digits, one number is often part of another.
 fn draw_number(edit rng: random.Rng) -> Text {
   List.filled_by(rng.between(1, 3), _ => "{rng.below(3)}").join("")
-}
-
-// The numbers in the text.
-pub fn values_in(text: Str) -> List<Int> {
-  text.split_in(ascii_set_where(c => c is not '0'..='9')).filter_map(part => part.to_int())
 }
 
 test "a whole number picks its name, whatever its leading zeros or its neighbours" {

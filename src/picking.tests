@@ -10,18 +10,28 @@ table Letter | typed: Str | lower: Str | plain: Str {
   e          | "e"        | "e"        | "e"
   e_acute    | "é"        | "é"        | "e"
   t          | "t"        | "t"        | "t"
+  zero       | "0"        | "0"        | "0"
+  one        | "1"        | "1"        | "1"
+  two        | "2"        | "2"        | "2"
 }
+
+const without_digits: List<Letter> = [:a, :capital_a, :e, :e_acute, :t]
 
 type Words = List<List<Letter>>
 
-fn draw_words(edit rng: random.Rng) -> Words {
+fn draw_words(edit rng: random.Rng, letters: [Letter]) -> Words {
   List.filled_by(rng.between(1, 2), _ => {
-    List.filled_by(rng.between(1, 3), _ => Letter.all[rng.below(Letter.all.size)])
+    List.filled_by(rng.between(1, 3), _ => letters[rng.below(letters.size)])
   })
 }
 
 fn spell(words: Words, form: fn(Letter) -> Text) -> Text {
   words.map(word => word.map(letter => form(letter)).join("")).join(" ")
+}
+
+// The numbers in the text.
+pub fn values_in(text: Str) -> List<Int> {
+  text.split_in(ascii_set_where(c => c is not '0'..='9')).filter_map(part => part.to_int())
 }
 
 fn has_in_order(name: Str, word: Str) -> Bool {
@@ -33,7 +43,7 @@ fn has_in_order(name: Str, word: Str) -> Bool {
   found == word.size
 }
 
-// The rule in NOTES.md, with none of the libraries that `pick` uses.
+// The rules in NOTES.md for which names fit best, with none of the libraries that `pick` uses.
 fn best_fits(names: [Words], typed: Words) -> List<Size> {
   plain_typed = spell(typed, letter => letter.plain)
   for attempt in 0..4 {
@@ -47,7 +57,8 @@ fn best_fits(names: [Words], typed: Words) -> List<Size> {
         else => plain_typed.words().all(word => has_in_order(plain, word))
       }
 
-      if fits { fitting.push(index) }
+      has_numbers = values_in(plain_typed).all(value => values_in(plain).has(value))
+      if fits and has_numbers { fitting.push(index) }
     }
 
     if not fitting.is_empty() { return fitting }
@@ -91,10 +102,11 @@ test "the rivals come best first" {
 
 test "a name is picked as a plain reading of the rule has it, in a short list or a long one" {
   (count, lists) = each((2, 2000), (6, 2000), (300, 100))
+  letters = each<[Letter]>(without_digits, Letter.all)
   var rng = random.new(1)
   for _ in 0..lists {
-    names = List.filled_by(count, _ => draw_words(edit rng))
-    typed = draw_words(edit rng)
+    names = List.filled_by(count, _ => draw_words(edit rng, letters))
+    typed = draw_words(edit rng, letters)
     landmarks = named(names.map(name => spell(name, letter => letter.typed)))
 
     expected = best_fits(names, typed)
