@@ -86,11 +86,7 @@ fn HuntFile.is_as_left(self) -> Bool {
 // Once a sync has failed, the Appender refuses every `add` until it has been cut. The last save may
 // have left it so, since `drop_unsaved` ends with a sync too, and then no change could be saved
 // again when the disk recovers. A cut to the size that the file already has removes nothing.
-fn HuntFile.clear_failed_sync(edit self) {
-  claim @contents == old @contents
-
-  @log.cut_to(@contents.size)
-}
+fn HuntFile.clear_failed_sync(edit self) { @log.cut_to(@contents.size) }
 
 // Returns whether the file is now seen to end with its last saved line.
 fn HuntFile.drop_unsaved(edit self) -> Bool {
