@@ -46,13 +46,17 @@
 
 **Angles and commands**
 
-- An angle below 0° or from 360° up is brought round the compass, so -10 is 350.0°.
+- An angle below 0° or from 360° up is brought round the compass, so -10 is 350.0°. A half rounds
+  away from zero.
 - An accuracy is kept in tenths too, and has to be from 0.1° to 180°.
 - Minutes that stand apart need their `'`. In `park 2 47 3`, the 2 is part of the name.
-- The number after `strike` or `correct` is just digits, with any `#` touching them. So
-  `strike 47.5 3` and `strike -10 3` are bearings. So are `list 47 3`, `undo 47 3` and
-  `reload 47 3`.
-- What follows the number in a correction is always a bearing, even if it looks like a command.
+- `strike` or `correct` and then just digits, with any `#` touching them, is always a command. So
+  `strike hill 47 3`, `strike 47.5 3` and `strike -10 3` are bearings. So are `list 47 3`,
+  `undo 47 3` and `reload 47 3`.
+- A number that isn't in the log is refused. So is a strike of a struck bearing, or with more after
+  its number, and `undo` in an empty log.
+- What follows the number in a correction is always a bearing, even if it looks like a command. Tab
+  doesn't complete its name.
 - A correction that changes nothing still counts as a change, for `undo`.
 
 **Names**
@@ -77,8 +81,13 @@
 - `reload` is refused if the list's path is a pipe or a device, since the read could wait for ever.
 - On resuming or reloading, a bearing's name has to match in case and accents too. A name that was
   only in changes that I've undone may go.
-- A torn heading is told of like any torn line. If the notice of a torn end can't be written, the
-  hunt doesn't open.
+- A missing or empty file starts a new hunt. One with bearings prints `Resumed:` and the list.
+- A hunt's file that's only touched, or overwritten in place with the same bytes, is still mine.
+  Another file that's renamed over it isn't, even with the same bytes, and nor is one that its link
+  now points to.
+- A last line is torn if it has zero bytes in it, or if it has no newline and isn't complete JSON.
+  The heading can be torn too. The notice goes to standard error, and doesn't alter the exit code.
+  If it can't be written, the hunt doesn't open.
 
 **The fix**
 
@@ -87,6 +96,10 @@
   that places get likelier the further off they are.
 - Bearings from one landmark disagree as much at the landmark as they do just beside it, so a team
   that calls in often doesn't draw the fix onto itself.
+- The fox may be further from a team than the fix is, so the ellipse is worked out twice. The first
+  time takes each team's range to the fix, but at least a metre, or more if rounding calls for it.
+  The second time, no team counts as nearer than two long half-axes of the first. That's the one
+  that's printed and judged against. A bearing doesn't narrow it if the fix is behind its team.
 - While there's no fix, there's no ellipse, and nothing is listed as set aside.
 - Of the choices of bearings that the rules allow, the likeliest that's found wins, even if all of
   the bearings also meet well ahead of every team. In a close call, a choice with no waverer wins,

@@ -9,7 +9,7 @@ pub data Fix { position: Point, covariance: Symmetric }
 pub data Ellipse { semi_major: F64, semi_minor: F64, heading: F64 }
 
 // The fox may be further from a team than the fix is. So for the ellipse, no team counts as nearer
-// than this many long half-axes. It was chosen in simulated hunts, as README.md describes.
+// than this many long half-axes. It was chosen in simulated hunts.
 const least_half_axes = 2.0
 
 // A place is on an ellipse's edge if it's outside by less than this share of the ellipse's size.
