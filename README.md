@@ -73,7 +73,8 @@ ask for a bearing from the side.
 
 **With teams all round the fox** and honest accuracies, the ellipse holds the fox about 39% of the
 time, and one three times as wide holds it 99% of the time. The fix may be at a landmark. At or near
-one, the figures were 53% and 97% in simulated hunts, and more if the fox was hidden near a team.
+one, the figures were 53% and 97% in simulated hunts. The first rose to about 80% if the fox was
+always hidden within 500 m of a team.
 
 **With the teams to one side,** trust it less. This is how often three times the ellipse held the
 fox, with teams at the example's tower and south car park, and the fox anywhere in 429000 to
@@ -122,9 +123,11 @@ to delete that line.
 
 ## Pipes and exit codes
 
-To keep a copy of the answers, add `| tee hunt.txt` to the command. There's then no prompt, Tab or
-history, and Ctrl-C ends the run. You can also pipe lines in, and then the exit code is 1 if any was
-refused. It's 2 if the input, the hunt's file or, at the start, the landmarks can't be used.
+To keep a copy of the answers, add `| tee hunt.txt` to the command. Whenever the output goes to a
+pipe or a file, there's no prompt, Tab or history, and Ctrl-C ends the run.
+
+You can also pipe lines in, and then the exit code is 1 if any was refused. It's 2 if the landmarks
+can't be read at the start, the input can't be read, or the hunt's file can't be used.
 
 ## What's proved, and what's only tested
 
@@ -134,7 +137,7 @@ is tested by examples, by plain models and simulated hunts, and by running the w
 **Entering a bearing.** It's proved that a bearing is rounded to the nearest tenth of a degree, from
 0.0° to 359.9°, and is from a landmark in your list. The log never guesses: it picks a name just
 when that fits better than every other, and the name has each number that you typed. The bearing is
-then logged just if it couldn't be the rest of a name, and is saved. Reading the line and the list,
+then logged, unless it could be the rest of a name or can't be saved. Reading the line and the list,
 judging a name's fit, words and numbers, and Tab are only tested.
 
 **Putting it right.** It's proved that a strike or a correction changes just its own bearing, that
